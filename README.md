@@ -1,0 +1,2 @@
+# mayday
+Checks a relayed distress message against the original.

@@ -1,0 +1,26 @@
+// A distress message, as the fields that were spoken, in the order that they were spoken.
+
+// A field is either part of what the vessel said, which a relay repeats, or one of the sending
+// station's details, which a relay replaces with its own.
+pub table Field       | label: Str            | is_verbatim: Bool {
+  vessel_name         | "vessel name"         | true
+  call_sign           | "call sign"           | true
+  identity_number     | "identity number"     | true
+  position            | "position"            | true
+  nature_of_distress  | "nature of distress"  | true
+  assistance_required | "assistance required" | true
+  persons_on_board    | "persons on board"    | true
+  other_information   | "other information"   | true
+  station_name        | "station name"        | false
+  station_call_sign   | "station call sign"   | false
+}
+
+// Every value is text, even a number, since "04" isn't "4" character for character.
+pub data Entry { field: Field, value: Text }
+
+pub fn Entry.new(field: Field, take value: Text) -> Entry { Entry { field, value } }
+
+// Returns each value that a message gives for a field, in order.
+pub fn values_of(message: [Entry], field: Field) -> List<Text> {
+  message.filter(entry => entry.field == field).map(entry => entry.value)
+}

@@ -1,0 +1,27 @@
+// What a check found, field by field.
+import ./message { Field }
+
+pub type Fault =
+  // The original has this field, and the relay doesn't.
+  | dropped
+  // The relay has this field, and the original doesn't.
+  | added
+  // Both have it, but not character for character.
+  | altered
+
+// What each message gave for one field, and what's wrong with the relay's.
+pub data Line { field: Field, original: List<Text>, relayed: List<Text>, faults: List<Fault> }
+
+// Has a line for every field, in the order of `Field.all`.
+pub type Report { pub readonly lines: List<Line> }
+
+internal fn Report.new(take lines: List<Line>) -> Report { Report { lines } }
+
+pub fn Report.passes(self) -> Bool { @lines.all(line => line.faults.is_empty()) }
+
+// Returns what's wrong with one field, which is nothing if it was relayed correctly.
+pub fn Report.faults(self, field: Field) -> List<Fault> { @lines[Int(field)].faults }
+
+pub fn Report.failed_fields(self) -> List<Field> {
+  @lines.filter(line => not line.faults.is_empty()).map(line => line.field)
+}
