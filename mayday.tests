@@ -76,3 +76,35 @@ test "a right value can't hide a second, wrong one" {
   expect all_faults(check_repeat(twice, call())) == [(:position, :altered)]
   expect check_repeat(twice, twice).passes()
 }
+
+fn swapped(entries: [Entry], i: Int, j: Int) -> List<Entry> {
+  var moved = copy entries
+  moved.swap(i, j)
+  moved
+}
+
+test "two fields that change places are both reported" {
+  at = each(0..7)
+  first = call()[at].field
+  second = call()[at + 1].field
+  found = check_repeat(call(), swapped(call(), at, at + 1))
+  expect all_faults(found) == [(first, :reordered(second)), (second, :reordered(first))]
+}
+
+test "a field can be both altered and reordered, while another is dropped" {
+  relayed = without(changed(swapped(call(), 2, 3), :position, "off the Lizard"), :vessel_name)
+  expect all_faults(check_repeat(call(), relayed)) == [
+    (:vessel_name, :dropped),
+    (:identity_number, :reordered(:position)),
+    (:position, :altered),
+    (:position, :reordered(:identity_number)),
+  ]
+}
+
+test "moving only the second mention of a field is a change of order" {
+  corrected = call() + [Entry(:position, "51°06'N 005°32'W")]
+  expect all_faults(check_repeat(corrected, swapped(corrected, 7, 8)))
+    == [(:position, :reordered(:other_information)), (:other_information, :reordered(:position))]
+
+  expect all_faults(check_repeat(corrected, swapped(corrected, 3, 8))) == [(:position, :altered)]
+}

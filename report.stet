@@ -8,6 +8,8 @@ pub type Fault =
   | added
   // Both have it, but not character for character.
   | altered
+  // This field has changed places with the one that's named.
+  | reordered(Field)
 
 // What each message gave for one field, and what's wrong with the relay's.
 pub data Line { field: Field, original: List<Text>, relayed: List<Text>, faults: List<Fault> }

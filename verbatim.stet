@@ -3,10 +3,29 @@ import ./message { Entry, Field, values_of }
 import ./report { Fault }
 
 pub fn faults(original: [Entry], relay: [Entry], field: Field) -> List<Fault> {
+  swapped = Field.all.filter(other => have_changed_places(original, relay, field, other))
   wording_faults(values_of(original, field), values_of(relay, field))
+    + swapped.map(other => Fault.reordered(other))
 }
 
 fn wording_faults(said: [Text], relayed: [Text]) -> List<Fault> {
   if said == relayed { return [] }
   if relayed.is_empty() { [:dropped] } else if said.is_empty() { [:added] } else { [:altered] }
+}
+
+// Fields are compared two at a time, so that a gap left by a third doesn't count as a move.
+fn have_changed_places(original: [Entry], relay: [Entry], a: Field, b: Field) -> Bool {
+  has_order_to_keep(original, relay, a)
+    and has_order_to_keep(original, relay, b)
+    and order_of(original, a, b) != order_of(relay, a, b)
+}
+
+// A field that's given more or less often than before is already reported for its wording.
+fn has_order_to_keep(original: [Entry], relay: [Entry], field: Field) -> Bool {
+  field.is_verbatim
+    and original.count(entry => entry.field == field) == relay.count(entry => entry.field == field)
+}
+
+fn order_of(message: [Entry], a: Field, b: Field) -> List<Field> {
+  message.filter(entry => entry.field == a or entry.field == b).map(entry => entry.field)
 }
