@@ -19,8 +19,32 @@ fn changed(entries: [Entry], field: Field, value: Str) -> List<Entry> {
   entries.map(entry => if entry.field == field { Entry(field, value) } else { entry })
 }
 
-// Checks a relay that says `repeated` for the vessel.
-fn check_repeat(original: [Entry], repeated: [Entry]) -> Report { check(original, repeated) }
+fn sent_by(name: Str, call_sign: Str) -> List<Entry> {
+  [Entry(:station_name, name), Entry(:station_call_sign, call_sign)]
+}
+
+fn falmouth() -> List<Entry> { sent_by("Falmouth Coastguard", "GKF") }
+
+const stations: List<Station> = [
+  Station { name: "Falmouth Coastguard", call_sign: "GKF" },
+  Station { name: "Valentia Radio", call_sign: "EJK" },
+]
+
+fn listed_station(call_sign: Str) -> Station? {
+  stations.first_where(listed => listed.call_sign == call_sign)
+}
+
+fn check_relay(original: [Entry], relay: [Entry]) -> Report {
+  check(original, relay, listed_station)
+}
+
+// Checks a relay that has the right station details, and says `repeated` for the vessel.
+fn check_repeat(original: [Entry], repeated: [Entry]) -> Report {
+  check_relay(original, falmouth() + repeated)
+}
+
+// Checks a relay that's faithful to the vessel, and has these station details.
+fn check_sender(details: [Entry]) -> Report { check_relay(call(), details + call()) }
 
 // Lists every fault, so that a test also notices one that it didn't expect.
 fn all_faults(found: Report) -> List<(Field, Fault)> {
@@ -107,4 +131,51 @@ test "moving only the second mention of a field is a change of order" {
     == [(:position, :reordered(:other_information)), (:other_information, :reordered(:position))]
 
   expect all_faults(check_repeat(corrected, swapped(corrected, 3, 8))) == [(:position, :altered)]
+}
+
+test "the station's details may stand anywhere, and be repeated" {
+  at = each(0..=8)
+  expect check_relay(call(), call()[..at] + falmouth().reversed() + call()[at..]).passes()
+  expect check_sender(falmouth() + falmouth()).passes()
+}
+
+test "a relay has to say who sent it" {
+  expect all_faults(check_sender(each([], sent_by("", " "))))
+    == [(:station_name, :missing), (:station_call_sign, :missing)]
+
+  expect all_faults(check_sender(without(falmouth(), :station_name))) == [(:station_name, :missing)]
+  expect all_faults(check_sender(without(falmouth(), :station_call_sign)))
+    == [(:station_name, :no_register_entry), (:station_call_sign, :missing)]
+}
+
+test "an unlisted station fails" {
+  expect all_faults(check_sender(sent_by("Falmouth Coastguard", "XXX")))
+    == [(:station_name, :no_register_entry), (:station_call_sign, :no_register_entry)]
+}
+
+test "the station's name has to be the one that's listed for its call sign" {
+  name = each("Valentia Radio", "FALMOUTH COASTGUARD", "Falmouth")
+  expect all_faults(check_sender(sent_by(name, "GKF")))
+    == [(:station_name, :differs_from_register("Falmouth Coastguard"))]
+}
+
+test "a relay can't come from two stations" {
+  expect all_faults(check_sender(falmouth() + sent_by("Valentia Radio", "EJK"))) == [
+    (:station_name, :differs_from_register("Falmouth Coastguard")),
+    (:station_call_sign, :differs_from_register("GKF")),
+  ]
+}
+
+test "a lenient lookup doesn't let a wrong call sign through" {
+  relay = sent_by("Falmouth Coastguard", "gkf") + call()
+  found = check(call(), relay, call_sign => listed_station(call_sign.upper_ascii()))
+  expect all_faults(found) == [(:station_call_sign, :differs_from_register("GKF"))]
+}
+
+data RegisterDown {}
+
+fn unreachable_station(_call_sign: Str) -> Station? { fail RegisterDown {} }
+
+test "a lookup's failure isn't mistaken for an unlisted station" {
+  expect check(call(), falmouth() + call(), unreachable_station) fails RegisterDown {}
 }

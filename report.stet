@@ -10,6 +10,12 @@ pub type Fault =
   | altered
   // This field has changed places with the one that's named.
   | reordered(Field)
+  // The relay doesn't give this detail of its station, or gives only blanks.
+  | missing
+  // The relay's station call sign is absent or unlisted, so nothing confirms this detail.
+  | no_register_entry
+  // The station's register entry has this text instead.
+  | differs_from_register(Text)
 
 // What each message gave for one field, and what's wrong with the relay's.
 pub data Line { field: Field, original: List<Text>, relayed: List<Text>, faults: List<Fault> }
