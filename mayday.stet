@@ -10,36 +10,58 @@ import ./verbatim
 pub type Field = message.Field
 pub type Entry = message.Entry
 pub type Station = station.Station
+pub type Vessel = station.Vessel
 pub type Fault = report.Fault
 pub type Line = report.Line
 pub type Report = report.Report
 
-// Compares a relay with the original, field by field. `find_station` is given the relaying
-// station's call sign, and returns none if that isn't listed. If it fails, so does the check, since
-// a register that's down says nothing about the relay.
+// Compares a relay with the original, field by field.
+//
+// `find_vessel` is given the distressed vessel's identity number, and `find_station` the relaying
+// station's call sign. Each returns none if it has no such entry. If one fails, the call fails in
+// the same way, since a register that's down says nothing about the relay.
 pub fn check<E>(
   original: [Entry],
   relay: [Entry],
+  find_vessel: readonly fn(Str) -> Vessel? fails E,
   find_station: readonly fn(Str) -> Station? fails E,
 ) -> Report fails E {
+  var vessels = List<Vessel>()
+  for number in values_of(original, :identity_number) {
+    if find_vessel(number) is some(vessel) { vessels.push(vessel) }
+  }
+
   call_signs = values_of(relay, :station_call_sign)
   listed = if call_signs.first() is some(call_sign) { find_station(call_sign) } else { none }
-  compare(original, relay, listed)
+  compare(original, relay, Records { vessels, listed })
 }
 
-fn compare(original: [Entry], relay: [Entry], listed: Station?) -> Report {
+// What the lookups found for the distressed vessel and for the relaying station.
+type Records { vessels: List<Vessel>, listed: Station? }
+
+fn compare(original: [Entry], relay: [Entry], records: Records) -> Report {
   Report.new(Field.all.map(field => Line {
     field,
     original: values_of(original, field),
     relayed: values_of(relay, field),
-    faults: faults_of(original, relay, listed, field),
+    faults: faults_of(original, relay, records, field),
   }))
 }
 
-fn faults_of(original: [Entry], relay: [Entry], listed: Station?, field: Field) -> List<Fault> {
+fn faults_of(original: [Entry], relay: [Entry], records: Records, field: Field) -> List<Fault> {
   match field {
-    :station_name => station.faults(values_of(relay, field), listed?.name)
-    :station_call_sign => station.faults(values_of(relay, field), listed?.call_sign)
+    :station_name => station.faults(
+      given: values_of(relay, field),
+      listed: records.listed?.name,
+      vessels_own: values_of(original, :vessel_name) + records.vessels.map(own => own.name),
+      previous: values_of(original, field),
+    )
+    :station_call_sign => station.faults(
+      given: values_of(relay, field),
+      listed: records.listed?.call_sign,
+      vessels_own: values_of(original, :call_sign) + records.vessels.map(own => own.call_sign),
+      previous: values_of(original, field),
+    )
     else => verbatim.faults(original, relay, field)
   }
 }

@@ -28,14 +28,20 @@ fn falmouth() -> List<Entry> { sent_by("Falmouth Coastguard", "GKF") }
 const stations: List<Station> = [
   Station { name: "Falmouth Coastguard", call_sign: "GKF" },
   Station { name: "Valentia Radio", call_sign: "EJK" },
+  Station { name: "Sea Otter", call_sign: "MABC7" },
+  Station { name: "SEA OTTER", call_sign: "EIXY2" },
 ]
 
 fn listed_station(call_sign: Str) -> Station? {
   stations.first_where(listed => listed.call_sign == call_sign)
 }
 
+fn registered_vessel(number: Str) -> Vessel? {
+  if number == "235001234" { Vessel { name: "Sea Otter", call_sign: "MABC7" } } else { none }
+}
+
 fn check_relay(original: [Entry], relay: [Entry]) -> Report {
-  check(original, relay, listed_station)
+  check(original, relay, registered_vessel, listed_station)
 }
 
 // Checks a relay that has the right station details, and says `repeated` for the vessel.
@@ -168,14 +174,52 @@ test "a relay can't come from two stations" {
 
 test "a lenient lookup doesn't let a wrong call sign through" {
   relay = sent_by("Falmouth Coastguard", "gkf") + call()
-  found = check(call(), relay, call_sign => listed_station(call_sign.upper_ascii()))
+  found = check(call(), relay, registered_vessel, sign => listed_station(sign.upper_ascii()))
   expect all_faults(found) == [(:station_call_sign, :differs_from_register("GKF"))]
 }
 
+test "the vessel can't be its own relay" {
+  expect all_faults(check_sender(sent_by("Sea Otter", "MABC7")))
+    == [(:station_name, :vessels_own), (:station_call_sign, :vessels_own)]
+}
+
+test "a namesake of the vessel is refused, whatever its capitals" {
+  unregistered = changed(call(), :identity_number, "235009999")
+  expect all_faults(check_relay(unregistered, sent_by("SEA OTTER", "EIXY2") + unregistered))
+    == [(:station_name, :vessels_own)]
+}
+
+test "the register gives away a vessel that only gave its number" {
+  number = Entry(:identity_number, "235001234")
+  original: List<Entry> = each([number], [Entry(:identity_number, "235001243"), number])
+  expect all_faults(check_relay(original, sent_by("Sea Otter", "MABC7") + original))
+    == [(:station_name, :vessels_own), (:station_call_sign, :vessels_own)]
+}
+
+test "a relay repeats what was said, and not what the register has" {
+  misspoken = changed(call(), :call_sign, "MACB7")
+  expect check_repeat(misspoken, misspoken).passes()
+  expect all_faults(check_repeat(misspoken, call())) == [(:call_sign, :altered)]
+}
+
+test "a relay of a relay has to replace the earlier station's details" {
+  first_relay = sent_by("Valentia Radio", "EJK") + call()
+  expect check_repeat(first_relay, call()).passes()
+  expect all_faults(check_relay(first_relay, first_relay))
+    == [(:station_name, :unchanged), (:station_call_sign, :unchanged)]
+
+  expect all_faults(check_relay(first_relay, sent_by("Valentia Radio", "GKF") + call()))
+    == [(:station_name, :differs_from_register("Falmouth Coastguard")), (:station_name, :unchanged)]
+}
+
 data RegisterDown {}
+data ListDown {}
 
-fn unreachable_station(_call_sign: Str) -> Station? { fail RegisterDown {} }
+fn unreachable_vessel(_number: Str) -> Vessel? { fail RegisterDown {} }
+fn unreachable_station(_call_sign: Str) -> Station? { fail ListDown {} }
 
-test "a lookup's failure isn't mistaken for an unlisted station" {
-  expect check(call(), falmouth() + call(), unreachable_station) fails RegisterDown {}
+test "a lookup's failure isn't mistaken for a missing entry" {
+  relay = falmouth() + call()
+  expect check(call(), relay, unreachable_vessel, listed_station) fails RegisterDown {}
+  expect check(call(), relay, registered_vessel, unreachable_station) fails ListDown {}
 }

@@ -16,6 +16,10 @@ pub type Fault =
   | no_register_entry
   // The station's register entry has this text instead.
   | differs_from_register(Text)
+  // This is the distressed vessel's own name or call sign, by the original or by the register.
+  | vessels_own
+  // This is the name or call sign of the station that sent the original.
+  | unchanged
 
 // What each message gave for one field, and what's wrong with the relay's.
 pub data Line { field: Field, original: List<Text>, relayed: List<Text>, faults: List<Fault> }

@@ -1,13 +1,33 @@
 // The rules for the relaying station's details, which a relay has to fill in afresh.
+import unicode
 import ./report { Fault }
 
 // An entry in the station list. A ship that relays a call is a station too.
 pub data Station { name: Text, call_sign: Text }
 
-// Judges the values that a relay gives for one detail. `listed` is what the station's register
-// entry has for that detail, if there's an entry.
-pub fn faults(given: [Text], listed: Str?) -> List<Fault> {
+// An entry in the vessel register.
+pub data Vessel { name: Text, call_sign: Text }
+
+// Judges the values that a relay gives for the station's name, or for its call sign. They have to
+// be what's `listed` in its register entry, and can't be the `vessels_own` or the `previous`
+// sender's.
+pub fn faults(given: [Text], listed: Str?, vessels_own: [Text], previous: [Text]) -> List<Fault> {
   if given.all(value => value.is_blank()) { return [:missing] }
+
+  var found = register_faults(given, listed)
+  if any_sound_alike(given, vessels_own) { found.push(:vessels_own) }
+  if any_sound_alike(given, previous) { found.push(:unchanged) }
+  found
+}
+
+fn register_faults(given: [Text], listed: Str?) -> List<Fault> {
   expected = listed else return [:no_register_entry]
   if given.all(value => value == expected) { [] } else { [:differs_from_register(expected)] }
+}
+
+// This is looser than the other comparisons, because here it's a match that fails the check. A
+// vessel mustn't pass for another station just because its name was logged in capitals.
+fn any_sound_alike(given: [Text], others: [Text]) -> Bool {
+  keys = Set.of(others.map(other => unicode.name_key(other)))
+  given.any(value => keys.has(unicode.name_key(value)))
 }
