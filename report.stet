@@ -1,4 +1,5 @@
 // What a check found, field by field.
+import unicode
 import ./message { Field }
 
 pub type Fault =
@@ -36,4 +37,55 @@ pub fn Report.faults(self, field: Field) -> List<Fault> { @lines[Int(field)].fau
 
 pub fn Report.failed_fields(self) -> List<Field> {
   @lines.filter(line => not line.faults.is_empty()).map(line => line.field)
+}
+
+// The verdict, and then a line for each field.
+pub Report is Shown {
+  fn text(self) -> Text {
+    failed = @failed_fields().map(field => field.label)
+    verdict = if @passes() { "PASS" } else { "FAIL: {failed.join(", ")}" }
+    ([verdict] + @lines.map(line => "  {line}")).join("\n")
+  }
+}
+
+pub Line is Shown {
+  fn text(self) -> Text {
+    if @faults.is_empty() {
+      state = if @relayed.is_empty() { "not given" } else { "ok, {quoted_list(@relayed)}" }
+      return "{@field.label}: {state}"
+    }
+
+    "{@field.label}: {@faults.map(fault => @explain(fault)).join("; ")}"
+  }
+}
+
+fn Line.explain(self, fault: Fault) -> Text {
+  match fault {
+    :dropped => "{quoted_list(@original)} was dropped"
+    :added => "{quoted_list(@relayed)} was added"
+    :altered => "{quoted_list(@original)} was altered to {quoted_list(@relayed)}"
+    :reordered(other) => "changed places with {other.label}"
+    :missing => "missing"
+    :no_register_entry => "no register entry confirms {quoted_list(@relayed)}"
+    :differs_from_register(listed) => "{quoted_list(@relayed)} is listed as {quoted(listed)}"
+    :vessels_own => "{quoted_list(@relayed)} is the distressed vessel's own"
+    :unchanged => "{quoted_list(@relayed)} was left unchanged from the original"
+  }
+}
+
+fn quoted_list(values: [Text]) -> Text { values.map(value => quoted(value)).join(", ") }
+
+// Escapes what could forge a line of the report, and what a reader couldn't see was different.
+fn quoted(value: Str) -> Text {
+  var out = "\""
+  for c in value.chars {
+    if c.is_unsafe_to_print() or unicode.is_default_ignorable(c) or (c.is_space() and c != ' ') {
+      out.add("\\u\{{Int(c).hex(4)}}")
+    } else {
+      if c is '"' | '\\' { out.push('\\') }
+      out.push_char(c)
+    }
+  }
+
+  out + "\""
 }
