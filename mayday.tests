@@ -223,3 +223,81 @@ test "a lookup's failure isn't mistaken for a missing entry" {
   expect check(call(), relay, unreachable_vessel, listed_station) fails RegisterDown {}
   expect check(call(), relay, registered_vessel, unreachable_station) fails ListDown {}
 }
+
+port StationList {
+  find(call_sign: Str) readonly -> Station?
+}
+
+type FakeStationList {}
+
+FakeStationList is StationList {
+  fn find(self, call_sign: Str) -> Station? { listed_station(call_sign) }
+}
+
+test "a lookup may read through a port" with StationList = FakeStationList {} {
+  found = check(call(), falmouth() + call(), registered_vessel, sign => StationList.find(sign))
+  expect found.passes()
+  expect StationList.find.calls.size == 1
+}
+
+// Few values, so that slips often collide, cancel out or happen to be right.
+table Word | text: Str {
+  blank    | ""
+  otter    | "Sea Otter"
+  capitals | "SEA OTTER"
+  own_sign | "MABC7"
+  namesake | "EIXY2"
+  number   | "235001234"
+  coast    | "Falmouth Coastguard"
+  its_sign | "GKF"
+}
+
+type Slip = drop(u8) | insert(u8, Field, Word) | reword(u8, Word) | exchange(u8, u8)
+
+fn with_slips(entries: [Entry], slips: [Slip]) -> List<Entry> {
+  var out = copy entries
+  for slip in slips {
+    size = out.size
+    match slip {
+      :insert(at, field, word) => out.insert(Int(at) % (size + 1), Entry(field, word.text))
+      :drop(at) => if size > 0 { _ = out.remove(Int(at) % size) }
+      :reword(at, word) => if size > 0 { out[Int(at) % size].value = word.text }
+      :exchange(a, b) => if size > 0 { out.swap(Int(a) % size, Int(b) % size) }
+    }
+  }
+
+  out
+}
+
+// The spec's rules for whole messages, with none of the package's code.
+fn should_pass(original: [Entry], relay: [Entry]) -> Bool {
+  details = relay.filter(entry => entry.field is :station_name | :station_call_sign)
+  said = original.filter(entry => entry.field is not :station_name | :station_call_sign)
+  if relay.filter(entry => not details.has(entry)) != said { return false }
+
+  var taken = original.map(entry => (entry.field, entry.value.upper_ascii()))
+  if original.has(Entry(:identity_number, "235001234")) {
+    taken.extend([(:vessel_name, "SEA OTTER"), (:call_sign, "MABC7")])
+  }
+
+  stations.any(listed => {
+    name = listed.name.upper_ascii()
+    Set.of(details) == Set.of(sent_by(listed.name, listed.call_sign))
+      and not taken.has((:vessel_name, name))
+      and not taken.has((:station_name, name))
+      and not taken.has((:call_sign, listed.call_sign))
+      and not taken.has((:station_call_sign, listed.call_sign))
+  })
+}
+
+test "the verdict agrees with a plain model" (by_vessel: List<Slip>, by_station: List<Slip>) {
+  original = with_slips(call(), by_vessel)
+  listed = each(stations)
+  said = without(without(original, :station_name), :station_call_sign)
+
+  // Every prefix is tried, since a long run of slips would nearly always fail.
+  for count in 0..=by_station.size {
+    relay = with_slips(sent_by(listed.name, listed.call_sign) + said, by_station[..count])
+    expect check_relay(original, relay).passes() == should_pass(original, relay)
+  }
+}
