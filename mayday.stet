@@ -2,8 +2,11 @@
 
 pub module
 
+must be proved
+
 import ./message { values_of }
 import ./report
+import ./rules { are_reordered, given, is_about_vessel, judges_wording }
 import ./station
 import ./verbatim
 
@@ -26,6 +29,8 @@ pub fn check<E>(
   find_vessel: readonly fn(Str) -> Vessel? fails E,
   find_station: readonly fn(Str) -> Station? fails E,
 ) -> Report fails E {
+  claim if succeeds { judges_vessel_fields(result, original, relay) }
+
   var vessels = List<Vessel>()
   for number in values_of(original, :identity_number) {
     if find_vessel(number) is some(vessel) { vessels.push(vessel) }
@@ -40,6 +45,8 @@ pub fn check<E>(
 type Records { vessels: List<Vessel>, listed: Station? }
 
 fn compare(original: [Entry], relay: [Entry], records: Records) -> Report {
+  claim judges_vessel_fields(result, original, relay)
+
   Report.new(Field.all.map(field => Line {
     field,
     original: values_of(original, field),
@@ -63,5 +70,17 @@ fn faults_of(original: [Entry], relay: [Entry], records: Records, field: Field) 
       previous: values_of(original, field),
     )
     else => verbatim.faults(original, relay, field)
+  }
+}
+
+// Whether a report has exactly the right faults for each field that a relay has to repeat.
+spec fn judges_vessel_fields(found: Report, original: [Entry], relay: [Entry]) -> Bool {
+  every field: Field {
+    if is_about_vessel(field) {
+      judges_wording(found.faults(field), given(original, field), given(relay, field))
+        and every other: Field {
+          found.faults(field).has(:reordered(other)) == are_reordered(original, relay, field, other)
+        }
+    }
   }
 }

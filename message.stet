@@ -1,4 +1,5 @@
 // A distress message, as the fields that were spoken, in the order that they were spoken.
+import ./rules { given }
 
 // A field is either part of what the vessel said, which a relay repeats, or one of the sending
 // station's details, which a relay replaces with its own.
@@ -22,5 +23,7 @@ pub fn Entry.new(field: Field, take value: Text) -> Entry { Entry { field, value
 
 // Returns each value that a message gives for a field, in order.
 pub fn values_of(message: [Entry], field: Field) -> List<Text> {
+  claim result == given(message, field)
+
   message.filter(entry => entry.field == field).map(entry => entry.value)
 }

@@ -27,15 +27,30 @@ pub data Line { field: Field, original: List<Text>, relayed: List<Text>, faults:
 
 // Has a line for every field, in the order of `Field.all`.
 pub type Report { pub readonly lines: List<Line> }
+  claim has_every_field(@lines)
 
-internal fn Report.new(take lines: List<Line>) -> Report { Report { lines } }
+spec fn has_every_field(lines: [Line]) -> Bool {
+  lines.size == Field.all.size and every at, line in lines { Int(line.field) == at }
+}
 
-pub fn Report.passes(self) -> Bool { @lines.all(line => line.faults.is_empty()) }
+internal fn Report.new(take lines: List<Line>) -> Report {
+  proved require has_every_field(lines)
+
+  Report { lines }
+}
+
+pub fn Report.passes(self) -> Bool {
+  claim result == every field: Field { @faults(field).is_empty() }
+
+  @lines.all(line => line.faults.is_empty())
+}
 
 // Returns what's wrong with one field, which is nothing if it was relayed correctly.
 pub fn Report.faults(self, field: Field) -> List<Fault> { @lines[Int(field)].faults }
 
 pub fn Report.failed_fields(self) -> List<Field> {
+  claim every field: Field { result.has(field) == not @faults(field).is_empty() }
+
   @lines.filter(line => not line.faults.is_empty()).map(line => line.field)
 }
 
