@@ -4,9 +4,10 @@ pub module
 
 must be proved
 
+import ./lemmas
 import ./message { values_of }
 import ./report
-import ./rules { are_reordered, given, is_about_vessel, judges_wording }
+import ./rules { are_reordered, given, is_about_vessel, judges_wording, vessel_part }
 import ./station
 import ./verbatim
 
@@ -31,6 +32,9 @@ pub fn check<E>(
 ) -> Report fails E {
   claim if succeeds { judges_vessel_fields(result, original, relay) }
 
+  // Nobody is told that a relay is right when it says anything other than what the vessel said.
+  claim if succeeds and result.passes() { vessel_part(relay) == vessel_part(original) }
+
   var vessels = List<Vessel>()
   for number in values_of(original, :identity_number) {
     if find_vessel(number) is some(vessel) { vessels.push(vessel) }
@@ -46,7 +50,11 @@ type Records { vessels: List<Vessel>, listed: Station? }
 
 fn compare(original: [Entry], relay: [Entry], records: Records) -> Report {
   claim judges_vessel_fields(result, original, relay)
+  claim (every field: Field {
+    if is_about_vessel(field) { result.faults(field).is_empty() }
+  }) == (vessel_part(relay) == vessel_part(original))
 
+  proof lemmas.comparisons_agree(original, relay)
   Report.new(Field.all.map(field => Line {
     field,
     original: values_of(original, field),

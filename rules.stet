@@ -32,3 +32,8 @@ pub spec fn are_reordered(original: [Entry], relay: [Entry], a: Field, b: Field)
     and given(original, b).size == given(relay, b).size
     and mentions(original, a, b) != mentions(relay, a, b)
 }
+
+// All that a message says for the vessel, in order.
+pub spec fn vessel_part(message: [Entry]) -> [Entry] {
+  message.filter(entry => is_about_vessel(entry.field))
+}
