@@ -3,11 +3,14 @@
 pub module
 
 must be proved
+must only panic explicitly
 
 import ./lemmas
 import ./message { values_of }
 import ./report
-import ./rules { are_reordered, given, is_about_vessel, judges_wording, vessel_part }
+import ./rules {
+  are_reordered, given, is_about_vessel, is_as_listed, judges_wording, overlaps, vessel_part,
+}
 import ./station
 import ./verbatim
 
@@ -35,11 +38,7 @@ pub fn check<E>(
   // Nobody is told that a relay is right when it says anything other than what the vessel said.
   claim if succeeds and result.passes() { vessel_part(relay) == vessel_part(original) }
 
-  var vessels = List<Vessel>()
-  for number in values_of(original, :identity_number) {
-    if find_vessel(number) is some(vessel) { vessels.push(vessel) }
-  }
-
+  vessels = values_of(original, :identity_number).filter_map(number => find_vessel(number))
   call_signs = values_of(relay, :station_call_sign)
   listed = if call_signs.first() is some(call_sign) { find_station(call_sign) } else { none }
   compare(original, relay, Records { vessels, listed })
@@ -54,6 +53,9 @@ fn compare(original: [Entry], relay: [Entry], records: Records) -> Report {
     if is_about_vessel(field) { result.faults(field).is_empty() }
   }) == (vessel_part(relay) == vessel_part(original))
 
+  claim result.faults(:station_name).is_empty() == is_right_name(original, relay, records)
+  claim result.faults(:station_call_sign).is_empty() == is_right_call_sign(original, relay, records)
+
   proof lemmas.comparisons_agree(original, relay)
   Report.new(Field.all.map(field => Line {
     field,
@@ -64,6 +66,12 @@ fn compare(original: [Entry], relay: [Entry], records: Records) -> Report {
 }
 
 fn faults_of(original: [Entry], relay: [Entry], records: Records, field: Field) -> List<Fault> {
+  claim if is_about_vessel(field) { result == verbatim.faults(original, relay, field) }
+  claim if field == :station_name { result.is_empty() == is_right_name(original, relay, records) }
+  claim if field == :station_call_sign {
+    result.is_empty() == is_right_call_sign(original, relay, records)
+  }
+
   match field {
     :station_name => station.faults(
       given: values_of(relay, field),
@@ -91,4 +99,22 @@ spec fn judges_vessel_fields(found: Report, original: [Entry], relay: [Entry]) -
         }
     }
   }
+}
+
+spec fn is_right_name(original: [Entry], relay: [Entry], records: Records) -> Bool {
+  names = given(relay, :station_name)
+  records.listed is some(listed)
+    and is_as_listed(names, listed.name)
+    and not overlaps(names, given(original, :vessel_name))
+    and not overlaps(names, given(original, :station_name))
+    and every own in records.vessels { not overlaps(names, [own.name]) }
+}
+
+spec fn is_right_call_sign(original: [Entry], relay: [Entry], records: Records) -> Bool {
+  call_signs = given(relay, :station_call_sign)
+  records.listed is some(listed)
+    and is_as_listed(call_signs, listed.call_sign)
+    and not overlaps(call_signs, given(original, :call_sign))
+    and not overlaps(call_signs, given(original, :station_call_sign))
+    and every own in records.vessels { not overlaps(call_signs, [own.call_sign]) }
 }

@@ -1,5 +1,6 @@
 // The terms that the package's claims are stated in. They're kept apart from the code, and call
 // none of it, so that one slip can't change both.
+import unicode
 import ./message { Entry, Field }
 import ./report { Fault }
 
@@ -36,4 +37,21 @@ pub spec fn are_reordered(original: [Entry], relay: [Entry], a: Field, b: Field)
 // All that a message says for the vessel, in order.
 pub spec fn vessel_part(message: [Entry]) -> [Entry] {
   message.filter(entry => is_about_vessel(entry.field))
+}
+
+// Whether any of the values is one of the others, apart from case, outer spaces and accents'
+// encoding.
+pub spec fn overlaps(values: [Text], others: [Text]) -> Bool {
+  any value in values {
+    any other in others { unicode.name_key(value) == unicode.name_key(other) }
+  }
+}
+
+pub spec fn is_filled_in(values: [Text]) -> Bool {
+  any value in values { not value.is_blank() }
+}
+
+// Whether a relay gives a detail, and every time just as it's listed.
+pub spec fn is_as_listed(values: [Text], listed: Str) -> Bool {
+  is_filled_in(values) and every value in values { value == listed }
 }

@@ -1,6 +1,7 @@
 // The rules for the relaying station's details, which a relay has to fill in afresh.
 import unicode
 import ./report { Fault }
+import ./rules { is_as_listed, is_filled_in, overlaps }
 
 // An entry in the station list. A ship that relays a call is a station too.
 pub data Station { name: Text, call_sign: Text }
@@ -12,6 +13,19 @@ pub data Vessel { name: Text, call_sign: Text }
 // be what's `listed` in its register entry, and can't be the `vessels_own` or the `previous`
 // sender's.
 pub fn faults(given: [Text], listed: Str?, vessels_own: [Text], previous: [Text]) -> List<Fault> {
+  claim result.is_empty()
+    == (listed is some(expected)
+      and is_as_listed(given, expected)
+      and not overlaps(given, vessels_own)
+      and not overlaps(given, previous))
+
+  claim result.has(:missing) == not is_filled_in(given)
+  claim if is_filled_in(given) {
+    result.has(:no_register_entry) == (listed is none)
+      and result.has(:vessels_own) == overlaps(given, vessels_own)
+      and result.has(:unchanged) == overlaps(given, previous)
+  }
+
   if given.all(value => value.is_blank()) { return [:missing] }
 
   var found = register_faults(given, listed)
@@ -28,6 +42,8 @@ fn register_faults(given: [Text], listed: Str?) -> List<Fault> {
 // This is looser than the other comparisons, because here it's a match that fails the check. A
 // vessel mustn't pass for another station just because its name was logged in capitals.
 fn any_sound_alike(given: [Text], others: [Text]) -> Bool {
+  claim result == overlaps(given, others)
+
   keys = Set.of(others.map(other => unicode.name_key(other)))
   given.any(value => keys.has(unicode.name_key(value)))
 }
