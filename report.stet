@@ -82,7 +82,7 @@ fn Line.explain(self, fault: Fault) -> Text {
     :reordered(other) => "changed places with {other.label}"
     :missing => "missing"
     :no_register_entry => "no register entry confirms {quoted_list(@relayed)}"
-    :differs_from_register(listed) => "{quoted_list(@relayed)} is listed as {quoted(listed)}"
+    :differs_from_register(listed) => "{quoted_list(@relayed)} should be {quoted(listed)}"
     :vessels_own => "{quoted_list(@relayed)} is the distressed vessel's own"
     :unchanged => "{quoted_list(@relayed)} was left unchanged from the original"
   }

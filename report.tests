@@ -15,7 +15,7 @@ test "a line says what's wrong with a station's detail" {
   (fault, words): (Fault, Str) = each(
     (:missing, "missing"),
     (:no_register_entry, `no register entry confirms "B"`),
-    (:differs_from_register("C"), `"B" is listed as "C"`),
+    (:differs_from_register("C"), `"B" should be "C"`),
     (:vessels_own, `"B" is the distressed vessel's own`),
     (:unchanged, `"B" was left unchanged from the original`),
   )

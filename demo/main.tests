@@ -24,7 +24,7 @@ test "the careful relay passes, and each slip in the hurried one is named" {
     `  assistance required: not given`,
     `  persons on board: "4" was dropped`,
     `  other information: not given`,
-    `  station name: "Sea Otter" is listed as "Kittiwake"; "Sea Otter" is the distressed vessel's own`,
+    `  station name: "Sea Otter" should be "Kittiwake"; "Sea Otter" is the distressed vessel's own`,
     `  station call sign: ok, "MDEF2"`,
   ]
 }
