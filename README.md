@@ -1,2 +1,87 @@
 # mayday
-Checks a relayed distress message against the original.
+A Stet package that checks a relayed distress message against the original. What the vessel said has to come through character for character and in order, and the relaying station has to put in its own name and call sign. You supply the two messages, and lookups into your vessel register and station list.
+
+Add it to your project with `stet add PATH/TO/THIS/FOLDER rescue/mayday`. Then:
+
+```stet
+import rescue/mayday { Entry, Station, Vessel }
+
+fn main() {
+  vessels = Map.of_pairs([("235001234", Vessel { name: "Sea Otter", call_sign: "MABC7" })])
+  stations = Map.of_pairs([("GKF", Station { name: "Falmouth Coastguard", call_sign: "GKF" })])
+
+  original = [
+    Entry(:vessel_name, "Sea Otter"),
+    Entry(:call_sign, "MABC7"),
+    Entry(:identity_number, "235001234"),
+    Entry(:position, "50 06 N 005 32 W"),
+    Entry(:persons_on_board, "4"),
+  ]
+
+  relay = [
+    Entry(:station_name, "Falmouth Coastguard"),
+    Entry(:station_call_sign, "GKF"),
+    Entry(:vessel_name, "Sea Otter"),
+    Entry(:call_sign, "MABC7"),
+    Entry(:identity_number, "235001234"),
+    Entry(:position, "50 06 N 005 23 W"),
+  ]
+
+  report = mayday.check(
+    original,
+    relay,
+    find_vessel: number => vessels.get(number),
+    find_station: call_sign => stations.get(call_sign),
+  )
+
+  if not report.passes() { Console.print("{report}") }
+}
+```
+```
+FAIL: position, persons on board
+  vessel name: ok, "Sea Otter"
+  call sign: ok, "MABC7"
+  identity number: ok, "235001234"
+  position: "50 06 N 005 32 W" was altered to "50 06 N 005 23 W"
+  nature of distress: not given
+  assistance required: not given
+  persons on board: "4" was dropped
+  other information: not given
+  station name: ok, "Falmouth Coastguard"
+  station call sign: ok, "GKF"
+```
+demo/main.stet is a longer example, in which a ship relays the call.
+
+## Messages and lookups
+A message is a list of entries, in the order that they were spoken. The package doesn't parse transcripts.
+- **The vessel's fields** are `vessel_name`, `call_sign`, `identity_number`, `position`, `nature_of_distress`, `assistance_required`, `persons_on_board` and `other_information`.
+- **The sender's details** are `station_name` and `station_call_sign`. A relay needs both. The original may have them, as it does if it's a relay itself.
+
+`find_vessel` gets the original's identity number, and `find_station` gets the relay's station call sign. Each returns none if there's no such entry. Have `find_station` cover ships too, if they may relay. If a lookup fails, `check` fails with the same failure and gives no verdict.
+
+## The report
+`passes()` is true if no field has a fault. `failed_fields()` lists the fields that have one, `faults(field)` says what's wrong with a field, and `lines` has each field's original values, relayed values and faults. A printed report spells out control and invisible characters, as in `\u{00a0}`.
+
+| Fault | For | Meaning |
+|-|-|-|
+| `dropped`, `added` | vessel | Only the original has the field, or only the relay does |
+| `altered` | vessel | The text differs |
+| `reordered(other)` | vessel | It changed places with that other field |
+| `missing` | station | The relay leaves it out or blank |
+| `no_register_entry` | station | The station's call sign is absent or isn't listed |
+| `differs_from_register(text)` | station | The station's entry has that text instead |
+| `vessels_own` | station | It's the distressed vessel's, by the original or by the vessel register |
+| `unchanged` | station | It's that of the original's sender |
+
+NOTES.md has the finer rules, and the questions that the spec leaves open.
+
+## What's proved
+These hold for any two messages and any contents of the two registers, with lookups that just return a register's entry (proved.stet, mayday.stet).
+- A relay passes exactly when its vessel's fields are the original's, character for character and in the same order, and its station's name and call sign are given, match the station's entry, and are neither the vessel's own nor those of the original's sender.
+- If one of the vessel's fields differs, the check fails and names that field.
+- Each of the vessel's fields is reported as dropped, added, altered or reordered exactly when it was.
+- Every report has one line for each field.
+
+The compiler refuses a lookup that would change a message, a register that it captures, or anything behind a port. It takes a host's word that an operation marked `readonly` only reads.
+
+Only tested: which fault a wrong station detail gets, the values that a line quotes, the printed report, and lookups that fail or read through a port.
