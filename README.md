@@ -79,7 +79,7 @@ NOTES.md has the finer rules, and the questions that the spec leaves open.
 These hold for any two messages and any contents of the two registers, with lookups that just return a register's entry (proved.stet, mayday.stet).
 - A relay passes exactly when its vessel's fields are the original's, character for character and in the same order, and its station's name and call sign are given, match the station's entry, and are neither the vessel's own nor those of the original's sender.
 - If one of the vessel's fields differs, the check fails and names that field.
-- Each of the vessel's fields is reported as dropped, added, altered or reordered exactly when it was.
+- Each of the vessel's fields is reported as dropped, added or altered exactly when it was. Two of them are reported as reordered exactly when the relay gives each as often as the original did, but in another order.
 - Every report has one line for each field.
 
 The compiler refuses a lookup that would change a message, a register that it captures, or anything behind a port. It takes a host's word that an operation marked `readonly` only reads.
