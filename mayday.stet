@@ -34,6 +34,7 @@ pub fn check<E>(
   find_station: readonly fn(Str) -> Station? fails E,
 ) -> Report fails E {
   claim if succeeds { judges_vessel_fields(result, original, relay) }
+  claim if succeeds { keeps_every_value(result, original, relay) }
 
   // Nobody is told that a relay is right when it says anything other than what the vessel said.
   claim if succeeds and result.passes() { vessel_part(relay) == vessel_part(original) }
@@ -49,6 +50,7 @@ type Records { vessels: List<Vessel>, listed: Station? }
 
 fn compare(original: [Entry], relay: [Entry], records: Records) -> Report {
   claim judges_vessel_fields(result, original, relay)
+  claim keeps_every_value(result, original, relay)
   claim (every field: Field {
     if is_about_vessel(field) { result.faults(field).is_empty() }
   }) == (vessel_part(relay) == vessel_part(original))
@@ -98,6 +100,13 @@ spec fn judges_vessel_fields(found: Report, original: [Entry], relay: [Entry]) -
           found.faults(field).has(:reordered(other)) == are_reordered(original, relay, field, other)
         }
     }
+  }
+}
+
+// Whether each line has all that each message gave for its field, in order, and nothing else.
+spec fn keeps_every_value(found: Report, original: [Entry], relay: [Entry]) -> Bool {
+  every line in found.lines {
+    line.original == given(original, line.field) and line.relayed == given(relay, line.field)
   }
 }
 

@@ -107,6 +107,14 @@ test "a right value can't hide a second, wrong one" {
   expect check_repeat(twice, twice).passes()
 }
 
+test "a line keeps every value of a field that's repeated" {
+  field = each(Field.all)
+  original = ["B", "A", "B"].map(value => Entry(field, value))
+  relay = ["B", "B", "", "C"].map(value => Entry(field, value))
+  line = check_relay(original, relay).lines[Int(field)]
+  expect line.original == ["B", "A", "B"] and line.relayed == ["B", "B", "", "C"]
+}
+
 fn swapped(entries: [Entry], i: Int, j: Int) -> List<Entry> {
   var moved = copy entries
   moved.swap(i, j)
