@@ -186,6 +186,11 @@ test "a lenient lookup doesn't let a wrong call sign through" {
   expect all_faults(found) == [(:station_call_sign, :differs_from_register("GKF"))]
 }
 
+test "the printed verdict is a fail when only the station's call sign is wrong" {
+  found = check_sender(falmouth() + [Entry(:station_call_sign, "EJK")])
+  expect "{found}".lines()[0] == "FAIL: station call sign"
+}
+
 test "the vessel can't be its own relay" {
   expect all_faults(check_sender(sent_by("Sea Otter", "MABC7")))
     == [(:station_name, :vessels_own), (:station_call_sign, :vessels_own)]

@@ -57,10 +57,21 @@ pub fn Report.failed_fields(self) -> List<Field> {
 // The verdict, and then a line for each field.
 pub Report is Shown {
   fn text(self) -> Text {
+    claim result.starts_with(verdict_of(self) + "\n")
+
+    // An operator who only reads the first word is never told that a faulty relay is right.
+    claim result.starts_with("PASS") == every line in @lines { line.faults.is_empty() }
+
     failed = @failed_fields().map(field => field.label)
     verdict = if @passes() { "PASS" } else { "FAIL: {failed.join(", ")}" }
     ([verdict] + @lines.map(line => "  {line}")).join("\n")
   }
+}
+
+// The first line of a printed report, which names just the fields that have a fault.
+spec fn verdict_of(found: Report) -> [u8] {
+  failed = found.lines.filter(line => line.faults.size > 0).map(line => line.field.label.bytes)
+  if failed.size == 0 { "PASS" } else { "FAIL: ".bytes + failed.join(", ") }
 }
 
 pub Line is Shown {

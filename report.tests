@@ -2,6 +2,41 @@ fn shown(field: Field, original: [Text], relayed: [Text], faults: [Fault]) -> Te
   "{Line { field, original, relayed, faults }}"
 }
 
+// The labels are written out again, so that a slip in the table of fields is noticed.
+const labels: List<Text> = [
+  "vessel name",
+  "call sign",
+  "identity number",
+  "position",
+  "nature of distress",
+  "assistance required",
+  "persons on board",
+  "other information",
+  "station name",
+  "station call sign",
+]
+
+test "whichever fields fail, the verdict names just those, and every field's line follows it" {
+  for choice in 0..1024 {
+    failed = Field.all.filter(field => (choice >> Int(field)) % 2 == 1)
+    found = Report.new(Field.all.map(field => Line {
+      field,
+      original: ["A"],
+      relayed: if failed.has(field) { [] } else { ["A"] },
+      faults: if failed.has(field) { [:dropped] } else { [] },
+    }))
+
+    named = failed.map(field => labels[Int(field)]).join(", ")
+    var expected = if choice == 0 { "PASS" } else { "FAIL: {named}" }
+    for field in Field.all {
+      state = if failed.has(field) { `"A" was dropped` } else { `ok, "A"` }
+      expected.add("\n  {labels[Int(field)]}: {state}")
+    }
+
+    expect "{found}" == expected
+  }
+}
+
 test "a line says what became of its field" {
   expect shown(:position, [], [], []) == "position: not given"
   expect shown(:position, ["A", "B"], ["A", "B"], []) == `position: ok, "A", "B"`
