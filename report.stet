@@ -1,6 +1,7 @@
 // What a check found, field by field.
 import unicode
 import ./message { Field }
+import ./text_lemmas { shown_in_join }
 
 pub type Fault =
   // The original has this field, and the relay doesn't.
@@ -61,10 +62,14 @@ pub Report is Shown {
 
     // An operator who only reads the first word is never told that a faulty relay is right.
     claim result.starts_with("PASS") == every line in @lines { line.faults.is_empty() }
+    claim every line in @lines { result.contains("  {line}") }
 
     failed = @failed_fields().map(field => field.label)
     verdict = if @passes() { "PASS" } else { "FAIL: {failed.join(", ")}" }
-    ([verdict] + @lines.map(line => "  {line}")).join("\n")
+    rows = [verdict] + @lines.map(line => "  {line}")
+    proof shown_in_join(rows.map(row => row.bytes), "\n")
+    prove every at, line in @lines { rows[at + 1] == "  {line}" }
+    rows.join("\n")
   }
 }
 
@@ -76,6 +81,15 @@ spec fn verdict_of(found: Report) -> [u8] {
 
 pub Line is Shown {
   fn text(self) -> Text {
+    // Nothing that was lost from the call, or put into it, is hidden from the operator.
+    claim if @faults.has(:dropped) or @faults.has(:altered) {
+      every value in @original { result.contains(quoted(value)) }
+    }
+
+    claim if @faults.is_empty() or any fault in @faults { is_about_relayed_text(fault) } {
+      every value in @relayed { result.contains(quoted(value)) }
+    }
+
     if @faults.is_empty() {
       state = if @relayed.is_empty() { "not given" } else { "ok, {quoted_list(@relayed)}" }
       return "{@field.label}: {state}"
@@ -85,7 +99,15 @@ pub Line is Shown {
   }
 }
 
+// Whether a fault lies in some text that the relay gave, and not in its absence or its place.
+spec fn is_about_relayed_text(fault: Fault) -> Bool {
+  fault is not :dropped | :missing | :reordered(_)
+}
+
 fn Line.explain(self, fault: Fault) -> Text {
+  claim if fault is :dropped | :altered { result.contains(quoted_list(@original)) }
+  claim if is_about_relayed_text(fault) { result.contains(quoted_list(@relayed)) }
+
   match fault {
     :dropped => "{quoted_list(@original)} was dropped"
     :added => "{quoted_list(@relayed)} was added"
@@ -99,7 +121,13 @@ fn Line.explain(self, fault: Fault) -> Text {
   }
 }
 
-fn quoted_list(values: [Text]) -> Text { values.map(value => quoted(value)).join(", ") }
+fn quoted_list(values: [Text]) -> Text {
+  claim every value in values { result.contains(quoted(value)) }
+
+  parts = values.map(value => quoted(value))
+  proof shown_in_join(parts.map(part => part.bytes), ", ")
+  parts.join(", ")
+}
 
 // Escapes what could forge a line of the report, and what a reader couldn't see was different.
 fn quoted(value: Str) -> Text {

@@ -58,6 +58,29 @@ test "a line says what's wrong with a station's detail" {
   expect shown(:station_name, ["A"], ["B"], [fault]) == "station name: {words}"
 }
 
+test "a line quotes every value of a field that's repeated, in order" {
+  said = `"B", "A", "B"`
+  relayed = `"D", "", "C"`
+  (fault, words): (Fault, Text) = each(
+    (:dropped, "{said} was dropped"),
+    (:added, "{relayed} was added"),
+    (:altered, "{said} was altered to {relayed}"),
+    (:no_register_entry, "no register entry confirms {relayed}"),
+    (:differs_from_register("C"), "{relayed} should be \"C\""),
+    (:vessels_own, "{relayed} is the distressed vessel's own"),
+    (:unchanged, "{relayed} was left unchanged from the original"),
+  )
+
+  expect shown(:position, ["B", "A", "B"], ["D", "", "C"], [fault]) == "position: {words}"
+}
+
+test "a line gives every fault, however many it has" {
+  faults = Field.all[..3].map(other => Fault.reordered(other)) + [Fault.altered]
+  expect shown(:position, ["A"], ["B"], faults)
+    == "position: changed places with vessel name; changed places with call sign; "
+      + `changed places with identity number; "A" was altered to "B"`
+}
+
 test "characters that can't be seen are spelled out" {
   expect quoted("Sea\u{a0}Otter\u{200b}\n") == `"Sea\u{00a0}Otter\u{200b}\u{000a}"`
   expect quoted(`50°06'30" \`) == `"50°06'30\" \\"`
