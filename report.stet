@@ -1,7 +1,7 @@
 // What a check found, field by field.
 import unicode
 import ./message { Field }
-import ./text_lemmas { shown_in_join }
+import ./text_lemmas { shown_in_join, split_undoes_join }
 
 pub type Fault =
   // The original has this field, and the relay doesn't.
@@ -58,17 +58,18 @@ pub fn Report.failed_fields(self) -> List<Field> {
 // The verdict, and then a line for each field.
 pub Report is Shown {
   fn text(self) -> Text {
-    claim result.starts_with(verdict_of(self) + "\n")
+    claim result.bytes.parts('\n') == [verdict_of(self)] + @lines.map(line => "  {line}".bytes)
 
     // An operator who only reads the first word is never told that a faulty relay is right.
     claim result.starts_with("PASS") == every line in @lines { line.faults.is_empty() }
-    claim every line in @lines { result.contains("  {line}") }
 
     failed = @failed_fields().map(field => field.label)
     verdict = if @passes() { "PASS" } else { "FAIL: {failed.join(", ")}" }
+    prove verdict.bytes == verdict_of(self)
+    prove not verdict.has('\n')
     rows = [verdict] + @lines.map(line => "  {line}")
-    proof shown_in_join(rows.map(row => row.bytes), "\n")
-    prove every at, line in @lines { rows[at + 1] == "  {line}" }
+    prove every row in rows { not row.has('\n') }
+    proof split_undoes_join(rows.map(row => row.bytes), '\n')
     rows.join("\n")
   }
 }
@@ -81,6 +82,9 @@ spec fn verdict_of(found: Report) -> [u8] {
 
 pub Line is Shown {
   fn text(self) -> Text {
+    // No message or register entry can forge a line, such as one that says PASS.
+    claim not result.has('\n')
+
     // Nothing that was lost from the call, or put into it, is hidden from the operator.
     claim if @faults.has(:dropped) or @faults.has(:altered) {
       every value in @original { result.contains(quoted(value)) }
@@ -105,6 +109,7 @@ spec fn is_about_relayed_text(fault: Fault) -> Bool {
 }
 
 fn Line.explain(self, fault: Fault) -> Text {
+  claim not result.has('\n')
   claim if fault is :dropped | :altered { result.contains(quoted_list(@original)) }
   claim if is_about_relayed_text(fault) { result.contains(quoted_list(@relayed)) }
 
@@ -122,6 +127,7 @@ fn Line.explain(self, fault: Fault) -> Text {
 }
 
 fn quoted_list(values: [Text]) -> Text {
+  claim not result.has('\n')
   claim every value in values { result.contains(quoted(value)) }
 
   parts = values.map(value => quoted(value))
@@ -131,8 +137,12 @@ fn quoted_list(values: [Text]) -> Text {
 
 // Escapes what could forge a line of the report, and what a reader couldn't see was different.
 fn quoted(value: Str) -> Text {
+  claim not result.has('\n')
+
   var out = "\""
   for c in value.chars {
+    invariant not out.has('\n')
+
     if c.is_unsafe_to_print() or unicode.is_default_ignorable(c) or (c.is_space() and c != ' ') {
       out.add("\\u\{{Int(c).hex(4)}}")
     } else {

@@ -90,3 +90,37 @@ test "a value can't start a line of its own" (said: Text, relayed: Text) {
   text = shown(:position, [said], [relayed], [:altered])
   expect text.char_list().all(c => not c.is_unsafe_to_print())
 }
+
+// Reads a quoted value back, as someone who knew the escapes would. Returns none if it's malformed.
+fn unquoted(text: Str) -> Text? {
+  var rest = try text.strip_prefix("\""), out = ""
+  while rest != "\"" {
+    if rest.strip_prefix("\\u\{") is some(escape) {
+      (digits, after) = escape.cut('}')
+      out.push_char(try Char.of(try u32.of(try digits.parse_digits(16))))
+      rest = try after
+    } else if rest.starts_with(`\"`) or rest.starts_with(`\\`) {
+      out.push(rest[1])
+      rest = rest[2..]
+    } else {
+      (c, size) = try rest.decode_char(0)
+      if c is '"' | '\\' { return none }
+      out.push_char(c)
+      rest = rest[size..]
+    }
+  }
+
+  out
+}
+
+test "a quoted value reads back whole, so no two values are quoted alike" (value: Text) {
+  tail = each("", `", "`, `\`, `\u{000a}`, "\n", " \u{e0001}e\u{301} ", "50°06'N ".repeat(200))
+  expect unquoted(quoted(value + tail)) == value + tail
+}
+
+test "each kind of character that can't be seen is spelled out, and no letter is" {
+  hidden =
+    each("0000", "0009", "000d", "001b", "007f", "0085", "00ad", "2028", "202e", "3000", "e0001")
+  c = Char.of(u32(hidden.parse_digits(16) else panic("it's hex"))) else panic("it's a character")
+  expect quoted("Å{c} 海") == "\"Å\\u\{{hidden}} 海\""
+}

@@ -1,4 +1,4 @@
-// Why a value that's printed in part of a line is still there in the whole line.
+// Why joining the parts of a printed report loses none of them, and adds no line.
 
 pub proof fn shown_in_join(parts: [[u8]], separator: [u8]) {
   claim every part in parts { parts.join(separator).contains(part) }
@@ -14,7 +14,7 @@ pub proof fn shown_in_join(parts: [[u8]], separator: [u8]) {
   }
 }
 
-pub proof fn shown_between(before: [u8], text: [u8], after: [u8]) {
+proof fn shown_between(before: [u8], text: [u8], after: [u8]) {
   claim (before + text + after).contains(text)
   claim every part: [u8] {
     if text.contains(part) { (before + text + after).contains(part) }
@@ -26,4 +26,14 @@ pub proof fn shown_between(before: [u8], text: [u8], after: [u8]) {
       if appears_at(text, part, at) { appears_at(before + text + after, part, before.size + at) }
     }
   }
+}
+
+pub proof fn split_undoes_join(rows: [[u8]], separator: u8) {
+  require rows.size > 0, every row in rows { not row.has(separator) }
+  claim rows.join([separator]).parts(separator) == rows
+  decreases rows.size
+
+  rest = rows[..rows.size - 1]
+  parts_join(rest.join([separator]), separator, rows[rows.size - 1])
+  if rest.size > 0 { split_undoes_join(rest, separator) }
 }
