@@ -9,7 +9,8 @@ import ./lemmas
 import ./message { values_of }
 import ./report
 import ./rules {
-  are_reordered, given, is_about_vessel, is_as_listed, judges_wording, overlaps, vessel_part,
+  are_reordered, given, is_about_vessel, is_as_listed, judges_call_sign, judges_name,
+  judges_wording, overlaps, vessel_part,
 }
 import ./station
 import ./verbatim
@@ -57,6 +58,14 @@ fn compare(original: [Entry], relay: [Entry], records: Records) -> Report {
 
   claim result.faults(:station_name).is_empty() == is_right_name(original, relay, records)
   claim result.faults(:station_call_sign).is_empty() == is_right_call_sign(original, relay, records)
+  claim judges_name(result.faults(:station_name), original, relay, records.vessels, records.listed)
+  claim judges_call_sign(
+    result.faults(:station_call_sign),
+    original,
+    relay,
+    records.vessels,
+    records.listed,
+  )
 
   proof lemmas.comparisons_agree(original, relay)
   Report.new(Field.all.map(field => Line {
@@ -72,6 +81,14 @@ fn faults_of(original: [Entry], relay: [Entry], records: Records, field: Field) 
   claim if field == :station_name { result.is_empty() == is_right_name(original, relay, records) }
   claim if field == :station_call_sign {
     result.is_empty() == is_right_call_sign(original, relay, records)
+  }
+
+  claim if field == :station_name {
+    judges_name(result, original, relay, records.vessels, records.listed)
+  }
+
+  claim if field == :station_call_sign {
+    judges_call_sign(result, original, relay, records.vessels, records.listed)
   }
 
   match field {

@@ -1,7 +1,9 @@
 // This file is only here for its proofs. A function that takes closures is proved for those that
 // it's given, so this gives `check` lookups into any two registers whatever.
 import ./mayday { Entry, Field, Report, Station, Vessel }
-import ./rules { given, is_about_vessel, is_as_listed, overlaps, vessel_part }
+import ./rules {
+  given, is_about_vessel, is_as_listed, judges_call_sign, judges_name, overlaps, vessel_part,
+}
 
 pub fn check_against(
   original: [Entry],
@@ -34,6 +36,22 @@ pub fn check_against(
       and (every name in names { not given(original, :vessel_name).has(name) })
       and every call_sign in call_signs { not given(original, :call_sign).has(call_sign) }
   }
+
+  mayday.check(original, relay, number => vessels.get(number), call_sign => stations.get(call_sign))
+}
+
+// Each of the station's details gets just the faults that it should.
+pub fn check_station_against(
+  original: [Entry],
+  relay: [Entry],
+  vessels: Map<Text, Vessel>,
+  stations: Map<Text, Station>,
+) -> Report {
+  spec found = given(original, :identity_number).filter_map(number => vessels.get(number))
+  spec call_signs = given(relay, :station_call_sign)
+  spec listed = if call_signs.size > 0 { stations.get(call_signs[0]) } else { none }
+  claim judges_name(result.faults(:station_name), original, relay, found, listed)
+  claim judges_call_sign(result.faults(:station_call_sign), original, relay, found, listed)
 
   mayday.check(original, relay, number => vessels.get(number), call_sign => stations.get(call_sign))
 }

@@ -3,6 +3,7 @@
 import unicode
 import ./message { Entry, Field }
 import ./report { Fault }
+import ./station { Station, Vessel }
 
 pub spec fn is_about_vessel(field: Field) -> Bool {
   field != :station_name and field != :station_call_sign
@@ -13,11 +14,13 @@ pub spec fn given(message: [Entry], field: Field) -> [Text] {
   message.filter(entry => entry.field == field).map(entry => entry.value)
 }
 
-// Whether these are the right faults for the wording of something that the vessel said.
+// Whether these are the right faults for the wording of something that the vessel said, with none
+// that's meant for a station's details.
 pub spec fn judges_wording(faults: [Fault], said: [Text], relayed: [Text]) -> Bool {
   faults.has(:dropped) == (said.size > 0 and relayed.size == 0)
     and faults.has(:added) == (said.size == 0 and relayed.size > 0)
     and faults.has(:altered) == (said.size > 0 and relayed.size > 0 and said != relayed)
+    and every fault in faults { fault is :dropped | :added | :altered | :reordered(_) }
 }
 
 // The order in which a message mentions two fields.
@@ -54,4 +57,57 @@ pub spec fn is_filled_in(values: [Text]) -> Bool {
 // Whether a relay gives a detail, and every time just as it's listed.
 pub spec fn is_as_listed(values: [Text], listed: Str) -> Bool {
   is_filled_in(values) and every value in values { value == listed }
+}
+
+// Whether these are the right faults for the station's name, or for its call sign, and no others.
+pub spec fn judges_detail(
+  faults: [Fault],
+  values: [Text],
+  listed: Str?,
+  is_vessels_own: Bool,
+  is_unchanged: Bool,
+) -> Bool {
+  opaque
+  is_given = is_filled_in(values)
+  every fault: Fault {
+    faults.has(fault) == match fault {
+      :missing => not is_given
+      :no_register_entry => is_given and listed is none
+      :differs_from_register(text) => is_given and listed == text and not is_as_listed(values, text)
+      :vessels_own => is_given and is_vessels_own
+      :unchanged => is_given and is_unchanged
+      :dropped | :added | :altered | :reordered(_) => false
+    }
+  }
+}
+
+// Whether these are the right faults for the station's name, given what the registers have for the
+// distressed vessel and for the station.
+pub spec fn judges_name(
+  faults: [Fault],
+  original: [Entry],
+  relay: [Entry],
+  vessels: [Vessel],
+  listed: Station?,
+) -> Bool {
+  opaque
+  names = given(relay, :station_name)
+  is_own = overlaps(names, given(original, :vessel_name) + vessels.map(own => own.name))
+  is_unchanged = overlaps(names, given(original, :station_name))
+  judges_detail(faults, names, listed?.name, is_own, is_unchanged)
+}
+
+// The same, for its call sign.
+pub spec fn judges_call_sign(
+  faults: [Fault],
+  original: [Entry],
+  relay: [Entry],
+  vessels: [Vessel],
+  listed: Station?,
+) -> Bool {
+  opaque
+  call_signs = given(relay, :station_call_sign)
+  is_own = overlaps(call_signs, given(original, :call_sign) + vessels.map(own => own.call_sign))
+  is_unchanged = overlaps(call_signs, given(original, :station_call_sign))
+  judges_detail(faults, call_signs, listed?.call_sign, is_own, is_unchanged)
 }

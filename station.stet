@@ -1,7 +1,7 @@
 // The rules for the relaying station's details, which a relay has to fill in afresh.
 import unicode
 import ./report { Fault }
-import ./rules { is_as_listed, is_filled_in, overlaps }
+import ./rules { is_as_listed, judges_detail, overlaps }
 
 // An entry in the station list. A ship that relays a call is a station too.
 pub data Station { name: Text, call_sign: Text }
@@ -19,12 +19,13 @@ pub fn faults(given: [Text], listed: Str?, vessels_own: [Text], previous: [Text]
       and not overlaps(given, vessels_own)
       and not overlaps(given, previous))
 
-  claim result.has(:missing) == not is_filled_in(given)
-  claim if is_filled_in(given) {
-    result.has(:no_register_entry) == (listed is none)
-      and result.has(:vessels_own) == overlaps(given, vessels_own)
-      and result.has(:unchanged) == overlaps(given, previous)
-  }
+  claim judges_detail(
+    result,
+    given,
+    listed,
+    overlaps(given, vessels_own),
+    overlaps(given, previous),
+  )
 
   if given.all(value => value.is_blank()) { return [:missing] }
 
