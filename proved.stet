@@ -56,6 +56,42 @@ pub fn check_station_against(
   mayday.check(original, relay, number => vessels.get(number), call_sign => stations.get(call_sign))
 }
 
+pub type Outage = vessel_register | station_list
+
+// The same check, with registers that fail for some of their keys, or for all.
+pub fn check_during_outage(
+  original: [Entry],
+  relay: [Entry],
+  vessels: Map<Text, Vessel>,
+  stations: Map<Text, Station>,
+  lost_numbers: Set<Text>,
+  lost_call_signs: Set<Text>,
+) -> Report fails Outage {
+  spec call_signs = given(relay, :station_call_sign)
+  spec is_vessel_lost = any number in given(original, :identity_number) { lost_numbers.has(number) }
+  spec is_station_lost = call_signs.size > 0 and lost_call_signs.has(call_signs[0])
+
+  // No verdict rests on a record that couldn't be read, and no other record is needed for one.
+  claim fails == (is_vessel_lost or is_station_lost)
+  claim if fails :vessel_register { is_vessel_lost }
+  claim if fails :station_list { is_station_lost }
+
+  mayday.check(
+    original,
+    relay,
+    number => if lost_numbers.has(number) {
+      fail Outage.vessel_register
+    } else {
+      vessels.get(number)
+    },
+    call_sign => if lost_call_signs.has(call_sign) {
+      fail Outage.station_list
+    } else {
+      stations.get(call_sign)
+    },
+  )
+}
+
 spec fn is_listed(names: [Text], call_signs: [Text], stations: Map<Text, Station>) -> Bool {
   call_signs.size > 0
     and stations.get(call_signs[0]) is some(listed)
