@@ -202,6 +202,49 @@ test "a namesake of the vessel is refused, whatever its capitals" {
     == [(:station_name, :vessels_own)]
 }
 
+// The code and its claims both rely on `unicode.name_key`, so these say what it has to ignore.
+test "a detail that sounds like the vessel's or the last sender's is refused, and no other is" {
+  (own, sent, is_alike) = each(
+    ("Otter", "OTTER", true),
+    ("\u{d8}rn", "\u{f8}RN", true),
+    ("Otter", " Otter ", true),
+    ("Otter", "Otter\u{a0}", true),
+    ("Ren\u{e9}", "Rene\u{301}", true),
+    ("Ren\u{e9}", "Rene", false),
+    ("Otter", "Otter II", false),
+  )
+
+  (theirs, ours) = each((own, sent), (sent, own))
+  (detail, vessel_field): (Field, Field) =
+    each((:station_name, :vessel_name), (:station_call_sign, :call_sign))
+
+  (source, fault): (Entry, Fault) = each(
+    (Entry(vessel_field, theirs), :vessels_own),
+    (Entry(:identity_number, "235001234"), :vessels_own),
+    (Entry(detail, theirs), :unchanged),
+  )
+
+  details = changed(falmouth(), detail, ours)
+  found = check(
+    [source],
+    details + without([source], detail),
+    _ => Vessel { name: theirs, call_sign: theirs },
+    _ => Station { name: details[0].value, call_sign: details[1].value },
+  )
+
+  expect all_faults(found) == if is_alike { [(detail, fault)] } else { [] }
+}
+
+test "a blank detail is missing, even if the register's is blank too" {
+  blank = each("", " \t", "\u{a0}\u{200b}")
+  found = check(call(), sent_by(blank, blank) + call(), registered_vessel, _ => Station {
+    name: blank,
+    call_sign: blank,
+  })
+
+  expect all_faults(found) == [(:station_name, :missing), (:station_call_sign, :missing)]
+}
+
 test "the register gives away a vessel that only gave its number" {
   number = Entry(:identity_number, "235001234")
   original: List<Entry> = each([number], [Entry(:identity_number, "235001243"), number])
@@ -311,6 +354,11 @@ test "the verdict agrees with a plain model" (by_vessel: List<Slip>, by_station:
   // Every prefix is tried, since a long run of slips would nearly always fail.
   for count in 0..=by_station.size {
     relay = with_slips(sent_by(listed.name, listed.call_sign) + said, by_station[..count])
-    expect check_relay(original, relay).passes() == should_pass(original, relay)
+    found = check_relay(original, relay)
+    expect found.passes() == should_pass(original, relay)
+
+    // The claims only say which faults there are, and not that each is listed once.
+    faults = all_faults(found)
+    expect faults.all(fault => faults.count(other => other == fault) == 1)
   }
 }
