@@ -77,6 +77,7 @@ test "the same meaning in other characters is an alteration" {
   (said, relayed) = each(
     ("Otter", "OTTER"),
     ("Otter", "Otter "),
+    ("Otter", " Otter"),
     ("Sea Otter", "Sea\u{a0}Otter"),
     ("Ren\u{e9}", "Rene\u{301}"),
     ("4", "04"),

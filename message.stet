@@ -19,7 +19,12 @@ pub table Field       | label: Str            | is_verbatim: Bool {
 // Every value is text, even a number, since "04" isn't "4" character for character.
 pub data Entry { field: Field, value: Text }
 
-pub fn Entry.new(field: Field, take value: Text) -> Entry { Entry { field, value } }
+pub fn Entry.new(field: Field, take value: Text) -> Entry {
+  // Tidying a value here would hide a difference from every comparison that follows.
+  claim result.field == field and result.value == old value
+
+  Entry { field, value }
+}
 
 // Returns each value that a message gives for a field, in order.
 pub fn values_of(message: [Entry], field: Field) -> List<Text> {
