@@ -37,7 +37,26 @@ pub fn check_against(
       and every call_sign in call_signs { not given(original, :call_sign).has(call_sign) }
   }
 
-  mayday.check(original, relay, number => vessels.get(number), call_sign => stations.get(call_sign))
+  // Taking the vessel's records first, and then each half of the verdict, keeps the search short.
+  spec found = given(original, :identity_number).filter_map(number => vessels.get(number))
+  prove is_the_vessel(names, call_signs, original, vessels)
+    == (overlaps(names, given(original, :vessel_name))
+      or overlaps(call_signs, given(original, :call_sign))
+      or any own in found {
+        overlaps(names, [own.name]) or overlaps(call_signs, [own.call_sign])
+      })
+
+  report = mayday.check(
+    original,
+    relay,
+    number => vessels.get(number),
+    call_sign => stations.get(call_sign),
+  )
+  prove report.passes()
+    == (vessel_part(relay) == vessel_part(original)
+      and report.faults(:station_name).is_empty()
+      and report.faults(:station_call_sign).is_empty())
+  report
 }
 
 // Each of the station's details gets just the faults that it should.
