@@ -1,7 +1,7 @@
 // What a check found, field by field.
 import unicode
 import ./message { Field }
-import ./text_lemmas { shown_in_join, split_undoes_join }
+import ./text_lemmas { split_undoes_join }
 
 pub type Fault =
   // The original has this field, and the relay doesn't.
@@ -130,9 +130,7 @@ fn quoted_list(values: [Text]) -> Text {
   claim not result.has('\n')
   claim every value in values { result.contains(quoted(value)) }
 
-  parts = values.map(value => quoted(value))
-  proof shown_in_join(parts.map(part => part.bytes), ", ")
-  parts.join(", ")
+  values.map(value => quoted(value)).join(", ")
 }
 
 // Escapes what could forge a line of the report, and what a reader couldn't see was different.
