@@ -11,8 +11,10 @@
 3. A relay never passes unless it gives the relaying station's name and call sign, just as the register has them.
 4. A relay never passes if the station's name or call sign is the distressed vessel's own, or was left as it was in the original.
 5. A faithful relay from a registered station that's distinct from the vessel and the original's sender passes.
-6. Every report has one line for each field.
+6. Every report has one line for each field, with every value that each message gave for it.
 7. A lookup can't change a record or a message.
+8. A printed report starts with PASS only if no field has a fault, and no value can forge a line of it.
+9. A printed line quotes every value of a field that was dropped, added or altered.
 
 ## Other rules
 - A field may be given more than once. The relay then has to give the same values, as many times, in the same order.

@@ -76,12 +76,27 @@ A message is a list of entries, in the order that they were spoken. The package 
 NOTES.md has the finer rules, and the questions that the spec leaves open.
 
 ## What's proved
-These hold for any two messages and any contents of the two registers, with lookups that just return a register's entry (proved.stet, mayday.stet).
+**The check** (proved.stet, mayday.stet). These hold for any two messages and any contents of the two registers, with lookups that just return a register's entry.
 - A relay passes exactly when its vessel's fields are the original's, character for character and in the same order, and its station's name and call sign are given, match the station's entry, and are neither the vessel's own nor those of the original's sender.
 - If one of the vessel's fields differs, the check fails and names that field.
-- Each of the vessel's fields is reported as dropped, added or altered exactly when it was. Two of them are reported as reordered exactly when the relay gives each as often as the original did, but in another order.
-- Every report has one line for each field.
+- Each of the vessel's fields is reported as dropped, added or altered exactly when it was. Two of them are reported as reordered exactly when the relay gives each as often as the original did, but in another order. None gets a station's fault.
+- The station's name and call sign each get just the faults in the table above that apply. One that's missing gets no other.
+- Every report has one line for each field, with all the values that each message gave for it, in order. `Entry(field, value)` keeps a value just as it was given.
 
-The compiler refuses a lookup that would change a message, a register that it captures, or anything behind a port. It takes a host's word that an operation marked `readonly` only reads.
+If the registers fail for some keys, `check` fails exactly when one of those is an identity number in the original or the relay's first station call sign, and the failure is that register's.
 
-Only tested: which fault a wrong station detail gets, the values that a line quotes, the printed report, and lookups that fail or read through a port.
+**The printed report** (report.stet). These hold for any report.
+- The first line is `PASS` exactly when no field has a fault. Otherwise it's `FAIL:` and just the fields that have one.
+- One line follows for each field, and nothing else. No value can put a line feed in it.
+- A line quotes every original value of a field that was dropped or altered. It quotes every relayed value too, unless the field's only faults are `dropped`, `missing` or `reordered`.
+
+The proofs are about calls that return, so they don't cover running out of memory. They take Stet's word for which names sound alike (`unicode.name_key`) and for what's blank.
+
+## What's only tested
+- **That a lookup can't change anything.** The compiler refuses one that would change a message, a register that it captures, a file or anything behind a port, and test/misuse.sh checks that it still does for each lookup. The compiler takes a host's word that an operation marked `readonly` only reads.
+- Lookups that read through a port, or that match a key loosely.
+- That case, surrounding spaces and the encoding of accents don't make a station sound different, and that a blank detail is missing.
+- The order of a line's faults, and that none is listed twice.
+- The words of a printed line, the fields' labels, and the order of the values that it quotes.
+- That a quoted value reads back whole, and that control and invisible characters are spelled out. Letters aren't, so an alteration can print as two values that look the same, as when only an accent's encoding changed.
+- That two messages of half a million entries are checked and printed (test/large.stet). It takes about two seconds, but the test doesn't time it.
