@@ -246,6 +246,45 @@ test "a blank detail is missing, even if the register's is blank too" {
   expect all_faults(found) == [(:station_name, :missing), (:station_call_sign, :missing)]
 }
 
+test "a blank identity number isn't that of a yacht that's registered without one" {
+  blank = each("", " ")
+  original = changed(call(), :identity_number, blank)
+  found = check(
+    original,
+    sent_by("Kittiwake", "MDEF2") + original,
+    number => if number == blank { Vessel { name: "Kittiwake", call_sign: "MDEF2" } } else { none },
+    _ => Station { name: "Kittiwake", call_sign: "MDEF2" },
+  )
+
+  expect all_faults(found) == []
+}
+
+test "a blank call sign isn't that of a boat that's listed without one" {
+  (details, faults): (List<Entry>, List<(Field, Fault)>) = each(
+    (sent_by("Puffin", ""), [(:station_name, :no_register_entry), (:station_call_sign, :missing)]),
+    (sent_by("Tern", ""), [(:station_name, :no_register_entry), (:station_call_sign, :missing)]),
+    (
+      [Entry(:station_call_sign, "")] + falmouth(),
+      [(:station_call_sign, :differs_from_register("GKF"))],
+    ),
+  )
+
+  listed = stations + [Station { name: "Puffin", call_sign: "" }]
+  found = check(call(), details + call(), registered_vessel, sign => {
+    listed.first_where(station => station.call_sign == sign)
+  })
+
+  expect all_faults(found) == faults
+}
+
+test "a blank copy of a detail is neither the vessel's own nor the last sender's" {
+  original = sent_by("", "") + changed(call(), :vessel_name, "")
+  expect all_faults(check_relay(original, falmouth() + original)) == [
+    (:station_name, :differs_from_register("Falmouth Coastguard")),
+    (:station_call_sign, :differs_from_register("GKF")),
+  ]
+}
+
 test "the register gives away a vessel that only gave its number" {
   number = Entry(:identity_number, "235001234")
   original: List<Entry> = each([number], [Entry(:identity_number, "235001243"), number])
