@@ -111,6 +111,26 @@ pub fn check_during_outage(
   )
 }
 
+pub data BlankKey {}
+
+// A blank identifies nobody, and could find any boat that has no number or no call sign. These
+// lookups fail if they're given one, so the claim says that they never are.
+pub fn check_refusing_blanks(
+  original: [Entry],
+  relay: [Entry],
+  vessels: Map<Text, Vessel>,
+  stations: Map<Text, Station>,
+) -> Report fails BlankKey {
+  claim succeeds
+
+  mayday.check(
+    original,
+    relay,
+    number => if number.is_blank() { fail BlankKey {} } else { vessels.get(number) },
+    call_sign => if call_sign.is_blank() { fail BlankKey {} } else { stations.get(call_sign) },
+  )
+}
+
 spec fn is_listed(names: [Text], call_signs: [Text], stations: Map<Text, Station>) -> Bool {
   call_signs.size > 0
     and stations.get(call_signs[0]) is some(listed)

@@ -27,6 +27,15 @@ pub fn faults(given: [Text], listed: Str?, vessels_own: [Text], previous: [Text]
     overlaps(given, previous),
   )
 
+  // No station is taken for the vessel, or for the last sender, when they gave nothing to go by.
+  claim if result.has(:vessels_own) {
+    any own in vessels_own { not own.is_blank() }
+  }
+
+  claim if result.has(:unchanged) {
+    any sender in previous { not sender.is_blank() }
+  }
+
   if given.all(value => value.is_blank()) { return [:missing] }
 
   var found = register_faults(given, listed)
