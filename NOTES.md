@@ -19,6 +19,6 @@
 ## Other rules
 - A field may be given more than once. The relay then has to give the same values, as many times, in the same order.
 - When two fields change places, both are reported. A field that's dropped or added doesn't make the others count as reordered.
-- The station's details may stand anywhere in the relay, and may be repeated if each copy is right. The first call sign is the one that's looked up.
-- A blank station name or call sign counts as missing. Any other blank value is compared like the rest.
+- The station's details may stand anywhere in the relay, and may be repeated if each copy is right. The first call sign that isn't blank is the one that's looked up.
+- A blank station name or call sign counts as missing. Any other blank value is compared like the rest, but no blank makes a station count as the vessel or as the original's sender.
 - "Sea Otter" and "SEA OTTER " sound the same on the air, so case, surrounding spaces and the encoding of accents don't make a station differ from the vessel or from the original's sender. They do count against the station's register entry.

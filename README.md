@@ -57,7 +57,7 @@ A message is a list of entries, in the order that they were spoken. The package 
 - **The vessel's fields** are `vessel_name`, `call_sign`, `identity_number`, `position`, `nature_of_distress`, `assistance_required`, `persons_on_board` and `other_information`.
 - **The sender's details** are `station_name` and `station_call_sign`. A relay needs both. The original may have them, as it does if it's a relay itself.
 
-`find_vessel` gets the original's identity number, and `find_station` gets the relay's station call sign. Each returns none if there's no such entry. Have `find_station` cover ships too, if they may relay. If a lookup fails, `check` fails with the same failure and gives no verdict.
+`find_vessel` gets the original's identity number, and `find_station` gets the relay's station call sign. Neither is ever given a blank. Each returns none if there's no such entry. Have `find_station` cover ships too, if they may relay. If a lookup fails, `check` fails with the same failure and gives no verdict.
 
 ## The report
 `passes()` is true if no field has a fault. `failed_fields()` lists the fields that have one, `faults(field)` says what's wrong with a field, and `lines` has each field's original values, relayed values and faults. A printed report spells out control and invisible characters, as in `\u{00a0}`.
@@ -68,7 +68,7 @@ A message is a list of entries, in the order that they were spoken. The package 
 | `altered` | vessel | The text differs |
 | `reordered(other)` | vessel | It changed places with that other field |
 | `missing` | station | The relay leaves it out or blank |
-| `no_register_entry` | station | The station's call sign is absent or isn't listed |
+| `no_register_entry` | station | The station's call sign is absent or blank, or isn't listed |
 | `differs_from_register(text)` | station | The station's entry has that text instead |
 | `vessels_own` | station | It's the distressed vessel's, by the original or by the vessel register |
 | `unchanged` | station | It's that of the original's sender |
@@ -83,7 +83,7 @@ NOTES.md has the finer rules, and the questions that the spec leaves open.
 - The station's name and call sign each get just the faults in the table above that apply. One that's missing gets no other.
 - Every report has one line for each field, with all the values that each message gave for it, in order. `Entry(field, value)` keeps a value just as it was given.
 
-If the registers fail for some keys, `check` fails exactly when one of those is an identity number in the original or the relay's first station call sign, and the failure is that register's.
+A blank is never looked up. Blanks aside, if the registers fail for some keys, `check` fails exactly when one of those is an identity number in the original or the relay's first station call sign, and the failure is that register's.
 
 **The printed report** (report.stet). These hold for any report.
 - The first line is `PASS` exactly when no field has a fault. Otherwise it's `FAIL:` and just the fields that have one.

@@ -9,7 +9,7 @@ import ./lemmas
 import ./message { values_of }
 import ./report
 import ./rules {
-  are_reordered, given, is_about_vessel, is_as_listed, judges_call_sign, judges_name,
+  are_reordered, filled_in, given, is_about_vessel, is_as_listed, judges_call_sign, judges_name,
   judges_wording, overlaps, vessel_part,
 }
 import ./station
@@ -26,8 +26,8 @@ pub type Report = report.Report
 // Compares a relay with the original, field by field.
 //
 // `find_vessel` is given the distressed vessel's identity number, and `find_station` the relaying
-// station's call sign. Each returns none if it has no such entry. If one fails, the call fails in
-// the same way, since a register that's down says nothing about the relay.
+// station's call sign, but never a blank. Each returns none if it has no such entry. If one fails,
+// the call fails in the same way, since a register that's down says nothing about the relay.
 pub fn check<E>(
   original: [Entry],
   relay: [Entry],
@@ -40,10 +40,18 @@ pub fn check<E>(
   // Nobody is told that a relay is right when it says anything other than what the vessel said.
   claim if succeeds and result.passes() { vessel_part(relay) == vessel_part(original) }
 
-  vessels = values_of(original, :identity_number).filter_map(number => find_vessel(number))
-  call_signs = values_of(relay, :station_call_sign)
+  vessels = keys_of(original, :identity_number).filter_map(number => find_vessel(number))
+  call_signs = keys_of(relay, :station_call_sign)
   listed = if call_signs.first() is some(call_sign) { find_station(call_sign) } else { none }
   compare(original, relay, Records { vessels, listed })
+}
+
+// The values of a field that can be looked up. A blank could find any boat that has no number, or
+// no call sign.
+fn keys_of(entries: [Entry], field: Field) -> List<Text> {
+  claim result == filled_in(entries, field)
+
+  values_of(entries, field).filter(value => not value.is_blank())
 }
 
 // What the lookups found for the distressed vessel and for the relaying station.

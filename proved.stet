@@ -2,7 +2,8 @@
 // it's given, so this gives `check` lookups into any two registers whatever.
 import ./mayday { Entry, Field, Report, Station, Vessel }
 import ./rules {
-  given, is_about_vessel, is_as_listed, judges_call_sign, judges_name, overlaps, vessel_part,
+  filled_in, given, is_about_vessel, is_as_listed, judges_call_sign, judges_name, overlaps,
+  vessel_part,
 }
 
 pub fn check_against(
@@ -38,7 +39,7 @@ pub fn check_against(
   }
 
   // Taking the vessel's records first, and then each half of the verdict, keeps the search short.
-  spec found = given(original, :identity_number).filter_map(number => vessels.get(number))
+  spec found = filled_in(original, :identity_number).filter_map(number => vessels.get(number))
   prove is_the_vessel(names, call_signs, original, vessels)
     == (overlaps(names, given(original, :vessel_name))
       or overlaps(call_signs, given(original, :call_sign))
@@ -66,8 +67,8 @@ pub fn check_station_against(
   vessels: Map<Text, Vessel>,
   stations: Map<Text, Station>,
 ) -> Report {
-  spec found = given(original, :identity_number).filter_map(number => vessels.get(number))
-  spec call_signs = given(relay, :station_call_sign)
+  spec found = filled_in(original, :identity_number).filter_map(number => vessels.get(number))
+  spec call_signs = filled_in(relay, :station_call_sign)
   spec listed = if call_signs.size > 0 { stations.get(call_signs[0]) } else { none }
   claim judges_name(result.faults(:station_name), original, relay, found, listed)
   claim judges_call_sign(result.faults(:station_call_sign), original, relay, found, listed)
@@ -86,8 +87,11 @@ pub fn check_during_outage(
   lost_numbers: Set<Text>,
   lost_call_signs: Set<Text>,
 ) -> Report fails Outage {
-  spec call_signs = given(relay, :station_call_sign)
-  spec is_vessel_lost = any number in given(original, :identity_number) { lost_numbers.has(number) }
+  spec call_signs = filled_in(relay, :station_call_sign)
+  spec is_vessel_lost = any number in filled_in(original, :identity_number) {
+    lost_numbers.has(number)
+  }
+
   spec is_station_lost = call_signs.size > 0 and lost_call_signs.has(call_signs[0])
 
   // No verdict rests on a record that couldn't be read, and no other record is needed for one.
@@ -146,7 +150,7 @@ spec fn is_the_vessel(
 ) -> Bool {
   overlaps(names, given(original, :vessel_name))
     or overlaps(call_signs, given(original, :call_sign))
-    or any number in given(original, :identity_number) {
+    or any number in filled_in(original, :identity_number) {
       vessels.get(number) is some(own)
         and (overlaps(names, [own.name]) or overlaps(call_signs, [own.call_sign]))
     }

@@ -14,7 +14,7 @@ pub type Fault =
   | reordered(Field)
   // The relay doesn't give this detail of its station, or gives only blanks.
   | missing
-  // The relay's station call sign is absent or unlisted, so nothing confirms this detail.
+  // The relay's station call sign is absent, blank or unlisted, so nothing confirms this detail.
   | no_register_entry
   // The station's register entry has this text instead.
   | differs_from_register(Text)

@@ -14,6 +14,11 @@ pub spec fn given(message: [Entry], field: Field) -> [Text] {
   message.filter(entry => entry.field == field).map(entry => entry.value)
 }
 
+// Those of them that aren't blank.
+pub spec fn filled_in(message: [Entry], field: Field) -> [Text] {
+  given(message, field).filter(value => not value.is_blank())
+}
+
 // Whether these are the right faults for the wording of something that the vessel said, with none
 // that's meant for a station's details.
 pub spec fn judges_wording(faults: [Fault], said: [Text], relayed: [Text]) -> Bool {
@@ -43,10 +48,12 @@ pub spec fn vessel_part(message: [Entry]) -> [Entry] {
 }
 
 // Whether any of the values is one of the others, apart from case, outer spaces and accents'
-// encoding.
+// encoding. A blank isn't anyone's.
 pub spec fn overlaps(values: [Text], others: [Text]) -> Bool {
   any value in values {
-    any other in others { unicode.name_key(value) == unicode.name_key(other) }
+    any other in others {
+      not other.is_blank() and unicode.name_key(value) == unicode.name_key(other)
+    }
   }
 }
 

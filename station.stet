@@ -54,6 +54,6 @@ fn register_faults(given: [Text], listed: Str?) -> List<Fault> {
 fn any_sound_alike(given: [Text], others: [Text]) -> Bool {
   claim result == overlaps(given, others)
 
-  keys = Set.of(others.map(other => unicode.name_key(other)))
+  keys = Set.of(others.filter(other => not other.is_blank()).map(other => unicode.name_key(other)))
   given.any(value => keys.has(unicode.name_key(value)))
 }
