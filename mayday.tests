@@ -208,7 +208,10 @@ test "a detail that sounds like the vessel's or the last sender's is refused, an
   (own, sent, is_alike) = each(
     ("Otter", "OTTER", true),
     ("\u{d8}rn", "\u{f8}RN", true),
+    ("Işık", "IŞIK", true),
+    ("Deniz", "DENİZ", true),
     ("Otter", " Otter ", true),
+    ("Otter", "\u{feff}Otter \u{200b}", true),
     ("Otter", "Otter\u{a0}", true),
     ("Ren\u{e9}", "Rene\u{301}", true),
     ("Ren\u{e9}", "Rene", false),
