@@ -1,3 +1,5 @@
+import unicode
+
 fn call() -> List<Entry> {
   [
     Entry(:vessel_name, "Sea Otter"),
@@ -237,6 +239,41 @@ test "a detail that sounds like the vessel's or the last sender's is refused, an
   )
 
   expect all_faults(found) == if is_alike { [(detail, fault)] } else { [] }
+}
+
+fn is_taken_for_vessel(vessel_name: Str, station_name: Str) -> Bool {
+  found = check_relay([Entry(:vessel_name, vessel_name)], [Entry(:station_name, station_name)])
+  found.faults(:station_name).has(:vessels_own)
+}
+
+// Other ways to write a name, which differ from it only in case or in the encoding of accents.
+fn respellings(name: Str) -> List<Text> {
+  forms: List<Text> = [
+    unicode.upper(name),
+    unicode.lower(name),
+    unicode.lower_simple(name),
+    unicode.nfc(name),
+    unicode.nfd(name),
+  ]
+
+  forms.filter(form => form != name)
+}
+
+test "no character's case or encoding disguises the vessel, and nor does any blank around it" {
+  var disguises = List<(Text, Text)>()
+  for code in 0..=0x10ffff {
+    c = Char.of(u32(code)) else continue
+    if unicode.category(c) is :unassigned | :private_use { continue }
+
+    name = "Sea{c}Otter"
+    var forms = respellings(name)
+    if "{c}".is_blank() { forms.extend(["{c}{name}", "{name}{c}"]) }
+    for form in forms {
+      if not is_taken_for_vessel(name, form) { disguises.push((name, form)) }
+    }
+  }
+
+  expect disguises == []
 }
 
 test "a blank detail is missing, even if the register's is blank too" {
