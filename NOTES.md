@@ -21,4 +21,5 @@
 - When two fields change places, both are reported. A field that's dropped or added doesn't make the others count as reordered.
 - The station's details may stand anywhere in the relay, and may be repeated if each copy is right. The first call sign that isn't blank is the one that's looked up.
 - A blank station name or call sign counts as missing. Any other blank value is compared like the rest, but no blank makes a station count as the vessel or as the original's sender.
-- "Sea Otter" and "SEA OTTER " sound the same on the air, so case, surrounding spaces and the encoding of accents don't make a station differ from the vessel or from the original's sender. They do count against the station's register entry.
+- "Sea Otter" and "SEA OTTER " sound the same on the air, so case, surrounding spaces, zero-width characters and the encoding of accents don't make a station differ from the vessel or from the original's sender. They do count against the station's register entry.
+- So that Turkish capitals don't count either, i, ı, I and İ all sound the same. A station "Kir" can't relay for a vessel "Kır".

@@ -90,12 +90,12 @@ A blank is never looked up. Blanks aside, if the registers fail for some keys, `
 - One line follows for each field, and nothing else. No value can put a line feed in it.
 - A line quotes every original value of a field that was dropped or altered. It quotes every relayed value too, unless the field's only faults are `dropped`, `missing` or `reordered`.
 
-The proofs are about calls that return, so they don't cover running out of memory. They take Stet's word for which names sound alike (`unicode.name_key`) and for what's blank.
+The proofs are about calls that return, so they don't cover running out of memory. They take Stet's word for what's blank, and which names sound alike (names.stet) is only tested.
 
 ## What's only tested
 - **That a lookup can't change anything.** The compiler refuses one that would change a message, a register that it captures, a file or anything behind a port, and test/misuse.sh checks that it still does for each lookup. The compiler takes a host's word that an operation marked `readonly` only reads.
 - Lookups that read through a port, or that match a key loosely.
-- That case, surrounding spaces and the encoding of accents don't make a station sound different, and that a blank detail is missing.
+- That case, surrounding spaces, zero-width characters and the encoding of accents don't make a station sound different, and that a blank detail is missing.
 - The order of a line's faults, and that none is listed twice.
 - The words of a printed line, the fields' labels, and the order of the values that it quotes.
 - That a quoted value reads back whole, and that control and invisible characters are spelled out. Letters aren't, so an alteration can print as two values that look the same, as when only an accent's encoding changed.

@@ -205,14 +205,18 @@ test "a namesake of the vessel is refused, whatever its capitals" {
     == [(:station_name, :vessels_own)]
 }
 
-// The code and its claims both rely on `unicode.name_key`, so these say what it has to ignore.
+// The code and its claims both rely on `sound_key`, so these say what it has to ignore.
 test "a detail that sounds like the vessel's or the last sender's is refused, and no other is" {
   (own, sent, is_alike) = each(
     ("Otter", "OTTER", true),
     ("\u{d8}rn", "\u{f8}RN", true),
     ("Işık", "IŞIK", true),
     ("Deniz", "DENİZ", true),
+    ("Kır", "Kir", true),
+    ("R\u{131}\u{301}o", "R\u{cd}O", true),
+    ("Żak", "Zak", false),
     ("Otter", " Otter ", true),
+    ("Otter", "Ot\u{ad}ter", true),
     ("Otter", "\u{feff}Otter \u{200b}", true),
     ("Otter", "Otter\u{a0}", true),
     ("Ren\u{e9}", "Rene\u{301}", true),

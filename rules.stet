@@ -1,7 +1,7 @@
 // The terms that the package's claims are stated in. They're kept apart from the code, and call
-// none of it, so that one slip can't change both.
-import unicode
+// none of it but `sound_key`, so that one slip can't change both.
 import ./message { Entry, Field }
+import ./names { sound_key }
 import ./report { Fault }
 import ./station { Station, Vessel }
 
@@ -47,12 +47,11 @@ pub spec fn vessel_part(message: [Entry]) -> [Entry] {
   message.filter(entry => is_about_vessel(entry.field))
 }
 
-// Whether any of the values is one of the others, apart from case, outer spaces and accents'
-// encoding. A blank isn't anyone's.
+// Whether any of the values sounds like one of the others. A blank isn't anyone's.
 pub spec fn overlaps(values: [Text], others: [Text]) -> Bool {
   any value in values {
     any other in others {
-      not other.is_blank() and unicode.name_key(value) == unicode.name_key(other)
+      not other.is_blank() and sound_key(value) == sound_key(other)
     }
   }
 }

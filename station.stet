@@ -1,5 +1,5 @@
 // The rules for the relaying station's details, which a relay has to fill in afresh.
-import unicode
+import ./names { sound_key }
 import ./report { Fault }
 import ./rules { is_as_listed, judges_detail, overlaps }
 
@@ -54,6 +54,6 @@ fn register_faults(given: [Text], listed: Str?) -> List<Fault> {
 fn any_sound_alike(given: [Text], others: [Text]) -> Bool {
   claim result == overlaps(given, others)
 
-  keys = Set.of(others.filter(other => not other.is_blank()).map(other => unicode.name_key(other)))
-  given.any(value => keys.has(unicode.name_key(value)))
+  keys = Set.of(others.filter(other => not other.is_blank()).map(other => sound_key(other)))
+  given.any(value => keys.has(sound_key(value)))
 }
