@@ -150,6 +150,21 @@ test "moving only the second mention of a field is a change of order" {
   expect all_faults(check_repeat(corrected, swapped(corrected, 3, 8))) == [(:position, :altered)]
 }
 
+test "a change of places is reported even if a field is also given more or less often" {
+  name = Entry(:vessel_name, "Sea Otter")
+  position = Entry(:position, "50°06'N 005°32'W")
+  thrice: List<Entry> = [name, name, name, position]
+  moved: List<Entry> = [position, name]
+  (original, repeated) = each((thrice, moved), (moved, thrice))
+  expect all_faults(check_repeat(original, repeated)) == [
+    (:vessel_name, :altered),
+    (:vessel_name, :reordered(:position)),
+    (:position, :reordered(:vessel_name)),
+  ]
+
+  expect all_faults(check_repeat(thrice, [name, position])) == [(:vessel_name, :altered)]
+}
+
 test "the station's details may stand anywhere, and be repeated" {
   at = each(0..=8)
   expect check_relay(call(), call()[..at] + falmouth().reversed() + call()[at..]).passes()
