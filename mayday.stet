@@ -9,8 +9,8 @@ import ./lemmas
 import ./message { values_of }
 import ./report
 import ./rules {
-  are_reordered, filled_in, given, is_about_vessel, is_as_listed, judges_call_sign, judges_name,
-  judges_wording, overlaps, vessel_part,
+  are_reordered, filled_in, given, is_about_vessel, is_all_before, is_as_listed, judges_call_sign,
+  judges_name, judges_wording, overlaps, vessel_part,
 }
 import ./station
 import ./verbatim
@@ -39,6 +39,9 @@ pub fn check<E>(
 
   // Nobody is told that a relay is right when it says anything other than what the vessel said.
   claim if succeeds and result.passes() { vessel_part(relay) == vessel_part(original) }
+
+  // Another slip never hides that what the vessel said first now comes second.
+  claim if succeeds { reports_every_swap(result, original, relay) }
 
   vessels = keys_of(original, :identity_number).filter_map(number => find_vessel(number))
   call_signs = keys_of(relay, :station_call_sign)
@@ -124,6 +127,19 @@ spec fn judges_vessel_fields(found: Report, original: [Entry], relay: [Entry]) -
         and every other: Field {
           found.faults(field).has(:reordered(other)) == are_reordered(original, relay, field, other)
         }
+    }
+  }
+}
+
+spec fn reports_every_swap(found: Report, original: [Entry], relay: [Entry]) -> Bool {
+  every a: Field {
+    every b: Field {
+      if is_about_vessel(a)
+          and is_about_vessel(b)
+          and is_all_before(original, a, b)
+          and is_all_before(relay, b, a) {
+        found.faults(a).has(:reordered(b)) and found.faults(b).has(:reordered(a))
+      }
     }
   }
 }

@@ -33,6 +33,17 @@ pub spec fn mentions(message: [Entry], a: Field, b: Field) -> [Field] {
   message.filter(entry => entry.field == a or entry.field == b).map(entry => entry.field)
 }
 
+// Whether a message gives both fields, and has finished with `a` before it starts on `b`.
+pub spec fn is_all_before(message: [Entry], a: Field, b: Field) -> Bool {
+  message.any(entry => entry.field == a)
+    and message.any(entry => entry.field == b)
+    and every i, first in message {
+      every j, second in message {
+        if first.field == a and second.field == b { i < j }
+      }
+    }
+}
+
 // Whether a relay gives two of the vessel's fields as often as the original, but in another order.
 pub spec fn are_reordered(original: [Entry], relay: [Entry], a: Field, b: Field) -> Bool {
   is_about_vessel(a)
