@@ -7,7 +7,7 @@
 
 ## Rules that must always hold
 1. A relay never passes if the vessel's name, call sign, identity number, position or persons on board differs from the original by even one character, and the report names the field.
-2. Whatever was dropped, added, altered or reordered is reported.
+2. Whatever was dropped, added, altered or reordered is reported. Another slip never hides that two fields were swapped outright.
 3. A relay never passes unless it gives the relaying station's name and call sign, just as the register has them.
 4. A relay never passes if the station's name or call sign is the distressed vessel's own, or was left as it was in the original.
 5. A faithful relay from a registered station that's distinct from the vessel and the original's sender passes.

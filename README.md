@@ -79,7 +79,8 @@ NOTES.md has the finer rules, and the questions that the spec leaves open.
 **The check** (proved.stet, mayday.stet). These hold for any two messages and any contents of the two registers, with lookups that just return a register's entry.
 - A relay passes exactly when its vessel's fields are the original's, character for character and in the same order, and its station's name and call sign are given, match the station's entry, and are neither the vessel's own nor those of the original's sender.
 - If one of the vessel's fields differs, the check fails and names that field.
-- Each of the vessel's fields is reported as dropped, added or altered exactly when it was. Two of them are reported as reordered exactly when the relay gives each as often as the original did, but in another order. None gets a station's fault.
+- Each of the vessel's fields is reported as dropped, added or altered exactly when it was. None gets a station's fault.
+- Two of the vessel's fields are reported as reordered exactly when the relay gives them in another order. If it also gives one more or less often, that only counts when all of one came before all of the other, and now comes after.
 - The station's name and call sign each get just the faults in the table above that apply. One that's missing gets no other.
 - Every report has one line for each field, with all the values that each message gave for it, in order. `Entry(field, value)` keeps a value just as it was given.
 

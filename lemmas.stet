@@ -1,6 +1,8 @@
 // Why comparing fields one and two at a time is the same as comparing whole messages.
 import ./message { Entry, Field }
-import ./rules { given, is_about_vessel, mentions, vessel_part }
+import ./rules {
+  are_reordered, are_swapped, given, is_about_vessel, is_all_before, mentions, vessel_part,
+}
 
 pub spec fn agree_by_field(a: [Entry], b: [Entry]) -> Bool {
   every f: Field {
@@ -89,5 +91,25 @@ proof fn details_are_ignored(message: [Entry], f: Field, g: Field) {
   claim if is_about_vessel(f) { given(vessel_part(message), f) == given(message, f) }
   claim if is_about_vessel(f) and is_about_vessel(g) {
     mentions(vessel_part(message), f, g) == mentions(message, f, g)
+  }
+}
+
+// Two fields that were swapped outright count as reordered, however often they're given.
+pub proof fn swaps_are_reorderings(original: [Entry], relay: [Entry]) {
+  claim every a: Field {
+    every b: Field {
+      if is_about_vessel(a) and is_about_vessel(b) and are_swapped(original, relay, a, b) {
+        are_reordered(original, relay, a, b) and are_reordered(original, relay, b, a)
+      }
+    }
+  } by {
+    later_is_mentioned_last(original, a, b)
+    later_is_mentioned_last(relay, b, a)
+  }
+}
+
+proof fn later_is_mentioned_last(message: [Entry], a: Field, b: Field) {
+  claim if is_all_before(message, a, b) {
+    a != b and mentions(message, a, b).last() == b and mentions(message, b, a).last() == b
   }
 }

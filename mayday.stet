@@ -62,6 +62,10 @@ type Records { vessels: List<Vessel>, listed: Station? }
 
 fn compare(original: [Entry], relay: [Entry], records: Records) -> Report {
   claim judges_vessel_fields(result, original, relay)
+  claim reports_every_swap(result, original, relay) by {
+    lemmas.swaps_are_reorderings(original, relay)
+  }
+
   claim keeps_every_value(result, original, relay)
   claim (every field: Field {
     if is_about_vessel(field) { result.faults(field).is_empty() }

@@ -35,6 +35,7 @@ pub spec fn mentions(message: [Entry], a: Field, b: Field) -> [Field] {
 
 // Whether a message gives both fields, and has finished with `a` before it starts on `b`.
 pub spec fn is_all_before(message: [Entry], a: Field, b: Field) -> Bool {
+  opaque
   message.any(entry => entry.field == a)
     and message.any(entry => entry.field == b)
     and every i, first in message {
@@ -44,13 +45,22 @@ pub spec fn is_all_before(message: [Entry], a: Field, b: Field) -> Bool {
     }
 }
 
-// Whether a relay gives two of the vessel's fields as often as the original, but in another order.
+// Whether all of `a` came before all of `b`, and now comes after.
+pub spec fn are_swapped(original: [Entry], relay: [Entry], a: Field, b: Field) -> Bool {
+  is_all_before(original, a, b) and is_all_before(relay, b, a)
+}
+
+// Whether a relay gives two of the vessel's fields in another order. If it gives one more or less
+// often than the original, their mentions can't be paired off, so they have to be swapped outright.
 pub spec fn are_reordered(original: [Entry], relay: [Entry], a: Field, b: Field) -> Bool {
   is_about_vessel(a)
-    and given(original, a).size == given(relay, a).size
     and is_about_vessel(b)
-    and given(original, b).size == given(relay, b).size
-    and mentions(original, a, b) != mentions(relay, a, b)
+    and if given(original, a).size == given(relay, a).size
+        and given(original, b).size == given(relay, b).size {
+          mentions(original, a, b) != mentions(relay, a, b)
+        } else {
+          are_swapped(original, relay, a, b) or are_swapped(original, relay, b, a)
+        }
 }
 
 // All that a message says for the vessel, in order.

@@ -1,7 +1,7 @@
 // The rules for what the vessel said, which a relay has to repeat exactly.
 import ./message { Entry, Field, values_of }
 import ./report { Fault }
-import ./rules { are_reordered, given, judges_wording }
+import ./rules { are_reordered, given, is_all_before, judges_wording }
 
 pub fn faults(original: [Entry], relay: [Entry], field: Field) -> List<Fault> {
   claim judges_wording(result, given(original, field), given(relay, field))
@@ -32,15 +32,27 @@ fn wording_faults(said: [Text], relayed: [Text]) -> List<Fault> {
 fn have_changed_places(original: [Entry], relay: [Entry], a: Field, b: Field) -> Bool {
   claim result == are_reordered(original, relay, a, b)
 
-  has_order_to_keep(original, relay, a)
-    and has_order_to_keep(original, relay, b)
-    and order_of(original, a, b) != order_of(relay, a, b)
+  if not a.is_verbatim or not b.is_verbatim { return false }
+  if is_given_as_often(original, relay, a) and is_given_as_often(original, relay, b) {
+    return order_of(original, a, b) != order_of(relay, a, b)
+  }
+
+  // Leaving out a repeat, or adding one, isn't a move. But it can't explain an outright swap.
+  (ends_before(original, a, b) and ends_before(relay, b, a))
+    or (ends_before(original, b, a) and ends_before(relay, a, b))
 }
 
-// A field that's given more or less often than before is already reported for its wording.
-fn has_order_to_keep(original: [Entry], relay: [Entry], field: Field) -> Bool {
-  field.is_verbatim
-    and original.count(entry => entry.field == field) == relay.count(entry => entry.field == field)
+fn is_given_as_often(original: [Entry], relay: [Entry], field: Field) -> Bool {
+  original.count(entry => entry.field == field) == relay.count(entry => entry.field == field)
+}
+
+// Whether the last mention of `a` comes before the first of `b`.
+fn ends_before(message: [Entry], a: Field, b: Field) -> Bool {
+  claim result == is_all_before(message, a, b)
+
+  message.find_last_where(entry => entry.field == a) is some(end)
+    and message.find_where(entry => entry.field == b) is some(start)
+    and end < start
 }
 
 fn order_of(message: [Entry], a: Field, b: Field) -> List<Field> {
