@@ -86,6 +86,11 @@ test "characters that can't be seen are spelled out" {
   expect quoted(`50°06'30" \`) == `"50°06'30\" \\"`
 }
 
+test "an alteration that adds a blank cell or a format character can be seen" {
+  expect quoted("4\u{2800}\u{1d159}") == `"4\u{2800}\u{1d159}"`
+  expect quoted("4\u{fff9}\u{13430}") == `"4\u{fff9}\u{13430}"`
+}
+
 test "a value can't start a line of its own" (said: Text, relayed: Text) {
   text = shown(:position, [said], [relayed], [:altered])
   expect text.char_list().all(c => not c.is_unsafe_to_print())
