@@ -129,3 +129,19 @@ test "each kind of character that can't be seen is spelled out, and no letter is
   c = Char.of(u32(hidden.parse_digits(16) else panic("it's hex"))) else panic("it's a character")
   expect quoted("Å{c} 海") == "\"Å\\u\{{hidden}} 海\""
 }
+
+test "a character is only printed as itself if it has a shape, and each letter with one is" {
+  var wrong = List<Text>()
+  for code in 0..=0x10ffff {
+    c = Char.of(u32(code)) else continue
+    kind = unicode.category(c).label
+    is_spelled_out = quoted("{c}") == "\"\\u\{{code.hex(4)}}\""
+    if kind.starts_with("C") or kind.starts_with("Z") or unicode.is_default_ignorable(c) {
+      if is_spelled_out == (c == ' ') { wrong.push(code.hex(4)) }
+    } else if kind.starts_with("L") and is_spelled_out {
+      wrong.push(code.hex(4))
+    }
+  }
+
+  expect wrong.first_items(8) == []
+}
