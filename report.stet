@@ -141,7 +141,7 @@ fn quoted(value: Str) -> Text {
   for c in value.chars {
     invariant not out.has('\n')
 
-    if c.is_unsafe_to_print() or unicode.is_default_ignorable(c) or (c.is_space() and c != ' ') {
+    if c.is_unsafe_to_print() or not can_be_seen(c) {
       out.add("\\u\{{Int(c).hex(4)}}")
     } else {
       if c is '"' | '\\' { out.push('\\') }
@@ -150,4 +150,11 @@ fn quoted(value: Str) -> Text {
   }
 
   out + "\""
+}
+
+// Unicode counts the empty Braille cell and the null notehead as symbols, but they draw nothing.
+fn can_be_seen(c: Char) -> Bool {
+  unicode.is_printable(c)
+    and not unicode.is_default_ignorable(c)
+    and c is not '\u{2800}' | '\u{1d159}'
 }
