@@ -104,7 +104,6 @@ pub proof fn swaps_are_reorderings(original: [Entry], relay: [Entry]) {
     }
   } by {
     later_is_mentioned_last(original, a, b)
-    later_is_mentioned_last(relay, b, a)
   }
 }
 
