@@ -84,7 +84,7 @@ NOTES.md has the finer rules, and the questions that the spec leaves open.
 - The station's name and call sign each get just the faults in the table above that apply. One that's missing gets no other.
 - Every report has one line for each field, with all the values that each message gave for it, in order. `Entry(field, value)` keeps a value just as it was given.
 
-A blank is never looked up. Blanks aside, if the registers fail for some keys, `check` fails exactly when one of those is an identity number in the original or the relay's first station call sign, and the failure is that register's.
+A blank is never looked up. If the registers fail for some keys, `check` fails exactly when it needs one of those, and the failure is that register's. It needs each identity number in the original that isn't blank, and the relay's first station call sign that isn't.
 
 **The printed report** (report.stet). These hold for any report.
 - The first line is `PASS` exactly when no field has a fault. Otherwise it's `FAIL:` and just the fields that have one.
