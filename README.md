@@ -59,6 +59,8 @@ A message is a list of entries, in the order that they were spoken. The package 
 
 `find_vessel` gets the original's identity number, and `find_station` gets the relay's station call sign. Neither is ever given a blank. Each returns none if there's no such entry. Have `find_station` cover ships too, if they may relay. If a lookup fails, `check` fails with the same failure and gives no verdict.
 
+The vessel is looked up only by its identity number. Without one, the check knows the vessel only by what it said. So if it gave just its call sign, another ship with its name can relay the call and pass.
+
 ## The report
 `passes()` is true if no field has a fault. `failed_fields()` lists the fields that have one, `faults(field)` says what's wrong with a field, and `lines` has each field's original values, relayed values and faults. A printed report spells out control and invisible characters, as in `\u{00a0}`.
 

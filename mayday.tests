@@ -165,6 +165,13 @@ test "a change of places is reported even if a field is also given more or less 
   expect all_faults(check_repeat(thrice, [name, position])) == [(:vessel_name, :altered)]
 }
 
+test "among repeats that don't pair off, nothing short of an outright swap is a move" {
+  name = Entry(:vessel_name, "Sea Otter")
+  position = Entry(:position, "50°06'N 005°32'W")
+  expect all_faults(check_repeat([name, position, name], [name, name, position, position]))
+    == [(:position, :altered)]
+}
+
 test "the station's details may stand anywhere, and be repeated" {
   at = each(0..=8)
   expect check_relay(call(), call()[..at] + falmouth().reversed() + call()[at..]).passes()
@@ -349,6 +356,12 @@ test "the register gives away a vessel that only gave its number" {
   original: List<Entry> = each([number], [Entry(:identity_number, "235001243"), number])
   expect all_faults(check_relay(original, sent_by("Sea Otter", "MABC7") + original))
     == [(:station_name, :vessels_own), (:station_call_sign, :vessels_own)]
+}
+
+test "without an identity number, the vessel is known only by what it said" {
+  original: List<Entry> = [Entry(:call_sign, "MABC7")]
+  relay = sent_by("SEA OTTER", "EIXY2") + original
+  expect check(original, relay, unreachable_vessel, listed_station).passes()
 }
 
 test "a relay repeats what was said, and not what the register has" {
