@@ -351,6 +351,13 @@ test "a blank copy of a detail is neither the vessel's own nor the last sender's
   ]
 }
 
+test "a blank copy of a detail isn't taken for a name in which nothing can be heard" {
+  name = Entry(each(:vessel_name, :station_name), "\u{ad}")
+  relay = falmouth() + [Entry(:station_name, each("", " "))] + without([name], :station_name)
+  expect all_faults(check_relay([name], relay))
+    == [(:station_name, :differs_from_register("Falmouth Coastguard"))]
+}
+
 test "the register gives away a vessel that only gave its number" {
   number = Entry(:identity_number, "235001234")
   original: List<Entry> = each([number], [Entry(:identity_number, "235001243"), number])
