@@ -72,7 +72,7 @@ pub spec fn vessel_part(message: [Entry]) -> [Entry] {
 pub spec fn overlaps(values: [Text], others: [Text]) -> Bool {
   any value in values {
     any other in others {
-      not other.is_blank() and sound_key(value) == sound_key(other)
+      not value.is_blank() and not other.is_blank() and sound_key(value) == sound_key(other)
     }
   }
 }
