@@ -55,5 +55,5 @@ fn any_sound_alike(given: [Text], others: [Text]) -> Bool {
   claim result == overlaps(given, others)
 
   keys = Set.of(others.filter(other => not other.is_blank()).map(other => sound_key(other)))
-  given.any(value => keys.has(sound_key(value)))
+  given.any(value => not value.is_blank() and keys.has(sound_key(value)))
 }
