@@ -227,6 +227,40 @@ test "a namesake of the vessel is refused, whatever its capitals" {
     == [(:station_name, :vessels_own)]
 }
 
+// Checks a faithful relay from a station that's listed just as the relay gives it.
+fn check_listed(original: [Entry], name: Str, call_sign: Str, vessel: Vessel? = none) -> Report {
+  said = without(without(original, :station_name), :station_call_sign)
+  check(original, sent_by(name, call_sign) + said, _ => vessel, _ => Station { name, call_sign })
+}
+
+test "the vessel can't be its own relay with other spaces and punctuation" {
+  original: List<Entry> = [Entry(:vessel_name, "Sea-Otter"), Entry(:call_sign, "MABC 7")]
+  found = check_listed(original, "SEA OTTER", "MABC7")
+  expect "{found}".lines()[0] == "FAIL: station name, station call sign"
+  expect all_faults(found) == [(:station_name, :vessels_own), (:station_call_sign, :vessels_own)]
+}
+
+test "the last sender's details are unchanged if they were only respelled" {
+  call_sign = each("G.K.F.", "G K F")
+  original = sent_by("Falmouth Coast Guard", call_sign) + [Entry(:vessel_name, "Sea Otter")]
+  expect all_faults(check_listed(original, "Falmouth Coastguard", "GKF"))
+    == [(:station_name, :unchanged), (:station_call_sign, :unchanged)]
+}
+
+test "the vessel's registered name is still its own in bare capitals" {
+  (name, bare) = each(("Νίκος", "ΝΙΚΟΣ"), ("Élodie", "ELODIE"))
+  vessel = Vessel { name, call_sign: "SVA34" }
+  found = check_listed([Entry(:identity_number, "237001234")], bare, "SVA12", vessel)
+  expect "{found}".lines()[0] == "FAIL: station name"
+  expect all_faults(found) == [(:station_name, :vessels_own)]
+}
+
+test "a station that differs from the vessel by a digit or a letter passes" {
+  (own, name, call_sign) = each(("Sea Otter", "Sea Otter 2", "MABC72"), ("Søren", "Soren", "OXAB2"))
+  original: List<Entry> = [Entry(:vessel_name, own), Entry(:call_sign, "MABC7")]
+  expect check_listed(original, name, call_sign).passes()
+}
+
 // The code and its claims both rely on `sound_key`, so these say what it has to ignore.
 test "a detail that sounds like the vessel's or the last sender's is refused, and no other is" {
   (own, sent, is_alike) = each(
@@ -236,13 +270,13 @@ test "a detail that sounds like the vessel's or the last sender's is refused, an
     ("Deniz", "DENİZ", true),
     ("Kır", "Kir", true),
     ("R\u{131}\u{301}o", "R\u{cd}O", true),
-    ("Żak", "Zak", false),
+    ("Żak", "Zak", true),
     ("Otter", " Otter ", true),
     ("Otter", "Ot\u{ad}ter", true),
     ("Otter", "\u{feff}Otter \u{200b}", true),
     ("Otter", "Otter\u{a0}", true),
     ("Ren\u{e9}", "Rene\u{301}", true),
-    ("Ren\u{e9}", "Rene", false),
+    ("Ren\u{e9}", "Rene", true),
     ("Otter", "Otter II", false),
   )
 
