@@ -278,6 +278,15 @@ test "a detail that sounds like the vessel's or the last sender's is refused, an
     ("Ren\u{e9}", "Rene\u{301}", true),
     ("Ren\u{e9}", "Rene", true),
     ("Otter", "Otter II", false),
+    ("Otter 2", "Otter II", false),
+    ("Otter 2", "Otter ²", false),
+    ("A+B", "AB", false),
+    ("Łódź", "Lodz", false),
+    ("が", "か", false),
+    ("?", "...", true),
+    ("Θρᾴκη", "ΘΡΑΚΗ", true),
+    ("Θρᾴκη", "ΘΡΑΙ-ΚΗ", true),
+    ("Θράκη", "ΘΡΑΙΚΗ", false),
   )
 
   (theirs, ours) = each((own, sent), (sent, own))
@@ -306,7 +315,9 @@ fn is_taken_for_vessel(vessel_name: Str, station_name: Str) -> Bool {
   found.faults(:station_name).has(:vessels_own)
 }
 
-// Other ways to write a name, which differ from it only in case or in the encoding of accents.
+fn is_accent_mark(c: Char) -> Bool { 0x300 <= Int(c) <= 0x36f }
+
+// Other ways to write a name, which differ from it only in case, in accents or in their encoding.
 fn respellings(name: Str) -> List<Text> {
   forms: List<Text> = [
     unicode.upper(name),
@@ -314,12 +325,13 @@ fn respellings(name: Str) -> List<Text> {
     unicode.lower_simple(name),
     unicode.nfc(name),
     unicode.nfd(name),
+    Text.from_chars(unicode.nfd(name).char_list().filter(c => not is_accent_mark(c))),
   ]
 
   forms.filter(form => form != name)
 }
 
-test "no character's case or encoding disguises the vessel, and nor does any blank around it" {
+test "no character's case, accent or encoding disguises the vessel, nor does a blank around it" {
   var disguises = List<(Text, Text)>()
   for code in 0..=0x10ffff {
     c = Char.of(u32(code)) else continue
@@ -334,6 +346,86 @@ test "no character's case or encoding disguises the vessel, and nor does any bla
   }
 
   expect disguises == []
+}
+
+fn is_in_class(c: Char, ranges: [Int]) -> Bool {
+  ranges.chunks(2).any(range => range[0] <= Int(c) <= range[1])
+}
+
+test "spaces, punctuation, accents and zero-width characters are ignored, and nothing else is" {
+  set_time_limit(120s)
+  ignored = ["White_Space", "Punctuation", "Default_Ignorable_Code_Point"].flat_map(
+    class => unicode.property_ranges(class) else panic("Unicode has this class")
+  )
+
+  var wrong = List<Text>()
+  for code in 0..=0x10ffff {
+    c = Char.of(u32(code)) else continue
+    if unicode.category(c) is :unassigned | :private_use { continue }
+
+    is_ignored = is_in_class(c, ignored) or is_accent_mark(c)
+    if is_taken_for_vessel("{c}Sea{c}Otter{c}", "SeaOtter") != is_ignored {
+      wrong.push(code.hex(4))
+    }
+  }
+
+  expect wrong.first_items(8) == []
+}
+
+// Letters whose capitals, accents or encodings are awkward. The Hebrew one has two marks that
+// aren't accents, and that are encoded in either order.
+const awkward: List<Text> =
+  "a I ı İ ß é ø ι ᾳ ῇ й 한 \u{5d1}\u{5b1}\u{5b0}".words().map(w => copy w)
+
+const fillers: List<Char> = " \t\u{a0}\u{3000}\u{200b}-.'’_\u{301}\u{307}\u{36f}".char_list()
+
+type Respelling = upper | lower | compose | decompose | fill(u8, u8)
+
+fn respelled(name: Str, steps: [Respelling]) -> Text {
+  var out = copy name
+  for step in steps {
+    out = match step {
+      :upper => unicode.upper(out)
+      :lower => unicode.lower(out)
+      :compose => unicode.nfc(out)
+      :decompose => unicode.nfd(out)
+      :fill(at, filler) => {
+        var chars = out.char_list()
+        chars.insert(Int(at) % (chars.size + 1), fillers[Int(filler) % fillers.size])
+        Text.from_chars(chars)
+      }
+    }
+  }
+
+  out
+}
+
+test "no run of respellings disguises the vessel" (
+  letters: List<u8>,
+  by_vessel: List<Respelling>,
+  by_station: List<Respelling>,
+) {
+  name = "A" + letters.map(letter => awkward[Int(letter) % awkward.size]).join("")
+  expect is_taken_for_vessel(respelled(name, by_vessel), respelled(name, by_station))
+}
+
+// Names with the same key differ only in case, outer spaces, zero-width characters or encoding.
+fn case_key(name: Str) -> Text {
+  drawn = Text.from_chars(name.char_list().filter(c => not unicode.is_default_ignorable(c)))
+  unicode.name_key(unicode.name_key(drawn).replace("ı", "i").replace("i\u{307}", "i"))
+}
+
+test "ignoring accents never parts two names that are the same with their accents" {
+  pieces = awkward + ["", "α", "i", " ", "-", "\u{ad}", "\u{301}", "\u{307}", "\u{345}", "\u{5b0}"]
+  names = pieces.flat_map(a => pieces.flat_map(b => pieces.map(c => a + b + c)))
+  var parted = List<(Text, Text)>()
+  for _, alike in names.filter(name => not name.is_blank()).group_by(name => case_key(name)) {
+    for name in alike {
+      if not is_taken_for_vessel(alike[0], name) { parted.push((alike[0], name)) }
+    }
+  }
+
+  expect parted.first_items(8) == []
 }
 
 test "a blank detail is missing, even if the register's is blank too" {
@@ -386,7 +478,7 @@ test "a blank copy of a detail is neither the vessel's own nor the last sender's
 }
 
 test "a blank copy of a detail isn't taken for a name in which nothing can be heard" {
-  name = Entry(each(:vessel_name, :station_name), "\u{ad}")
+  name = Entry(each(:vessel_name, :station_name), each("\u{ad}", "-", "\u{301}"))
   relay = falmouth() + [Entry(:station_name, each("", " "))] + without([name], :station_name)
   expect all_faults(check_relay([name], relay))
     == [(:station_name, :differs_from_register("Falmouth Coastguard"))]
@@ -454,11 +546,14 @@ table Word | text: Str {
   blank    | ""
   otter    | "Sea Otter"
   capitals | "SEA OTTER"
+  hyphened | "Sea-Otter"
   own_sign | "MABC7"
+  spaced   | "MABC 7"
   namesake | "EIXY2"
   number   | "235001234"
   coast    | "Falmouth Coastguard"
   its_sign | "GKF"
+  dotted   | "G.K.F."
 }
 
 type Slip = drop(u8) | insert(u8, Field, Word) | reword(u8, Word) | exchange(u8, u8)
@@ -478,19 +573,24 @@ fn with_slips(entries: [Entry], slips: [Slip]) -> List<Entry> {
   out
 }
 
+// This is enough for the words above, which are all ASCII.
+fn bare_capitals(word: Str) -> Text {
+  word.upper_ascii().replace(" ", "").replace("-", "").replace(".", "")
+}
+
 // The spec's rules for whole messages, with none of the package's code.
 fn should_pass(original: [Entry], relay: [Entry]) -> Bool {
   details = relay.filter(entry => entry.field is :station_name | :station_call_sign)
   said = original.filter(entry => entry.field is not :station_name | :station_call_sign)
   if relay.filter(entry => not details.has(entry)) != said { return false }
 
-  var taken = original.map(entry => (entry.field, entry.value.upper_ascii()))
+  var taken = original.map(entry => (entry.field, bare_capitals(entry.value)))
   if original.has(Entry(:identity_number, "235001234")) {
-    taken.extend([(:vessel_name, "SEA OTTER"), (:call_sign, "MABC7")])
+    taken.extend([(:vessel_name, "SEAOTTER"), (:call_sign, "MABC7")])
   }
 
   stations.any(listed => {
-    name = listed.name.upper_ascii()
+    name = bare_capitals(listed.name)
     Set.of(details) == Set.of(sent_by(listed.name, listed.call_sign))
       and not taken.has((:vessel_name, name))
       and not taken.has((:station_name, name))
