@@ -1,14 +1,13 @@
 # Notes
 
 ## Open questions
-- **How alike may a station and the vessel sound?** Here inner spaces, punctuation and accents still tell them apart. So a station "MABC7" can relay for a vessel logged as "MABC 7", and "ΝΙΚΟΣ" for "Νίκος", unless the vessel's identity number finds its register entry. Ignoring those too would catch more slips, but refuse more real stations, as ignoring the dot of an i already does.
 - **Should a printed line point to where two values differ?** Here it only quotes both. They can look the same, as with an accent's encoding or a Cyrillic "е", though the check fails and names the field. Spelling out all but ASCII would show it, but make such names hard to read.
 
 ## Rules that must always hold
 1. A relay never passes if the vessel's name, call sign, identity number, position or persons on board differs from the original by even one character, and the report names the field.
 2. Whatever was dropped, added, altered or reordered is reported. Another slip never hides that two fields were swapped outright.
 3. A relay never passes unless it gives the relaying station's name and call sign, just as the register has them.
-4. A relay never passes if the station's name or call sign is the distressed vessel's own, or was left as it was in the original.
+4. A relay never passes if the station's name or call sign is the distressed vessel's own, or was left as it was in the original, even if it differs in case, spaces, punctuation or accents.
 5. A faithful relay from a registered station that's distinct from the vessel and the original's sender passes.
 6. Every report has one line for each field, with every value that each message gave for it.
 7. A lookup can't change a record or a message.
@@ -25,5 +24,6 @@
 - Among repeats that don't pair off, only an outright swap is a move. If "name, position, name" is relayed as "name, name, position, position", the position is altered, and nothing is reordered.
 - The station's details may stand anywhere in the relay, and may be repeated if each copy is right. The first call sign that isn't blank is the one that's looked up.
 - A blank station name or call sign counts as missing. Any other blank value is compared like the rest, but no blank makes a station count as the vessel or as the original's sender.
-- "Sea Otter" and "SEA OTTER " sound the same on the air, so case, surrounding spaces, zero-width characters and the encoding of accents don't make a station differ from the vessel or from the original's sender. They do count against the station's register entry.
+- A name that's all punctuation or accents isn't blank, and sounds the same as any other such name. A station "..." can't relay for a vessel "?".
 - So that Turkish capitals don't count either, i, ı, I and İ all sound the same. A station "Kir" can't relay for a vessel "Kır".
+- The Greek iota subscript (U+0345) is an accent, but in capitals it's the letter Ι. So a name sounds the same with all its subscripts dropped, or with all of them written as letters, though not with some of each. Neither "ΘΡΑΚΗ" nor "ΘΡΑΙΚΗ" can relay for "Θρᾴκη", but they can for each other.

@@ -75,7 +75,18 @@ The vessel is looked up only by its identity number. Without one, the check know
 | `vessels_own` | station | It's the distressed vessel's, by the original or by the vessel register |
 | `unchanged` | station | It's that of the original's sender |
 
-NOTES.md has the finer rules, and the questions that the spec leaves open.
+## When two names are the same
+Operators log by ear, and registers are often in bare capitals. So in deciding `vessels_own` and `unchanged`, the check ignores these, wherever they stand in a name or a call sign:
+- case, and characters that aren't drawn, such as a soft hyphen;
+- spaces of any kind;
+- whatever Unicode classes as punctuation;
+- accents, meaning the marks U+0300 to U+036F, whether written apart or joined to their letter.
+
+"Sea-Otter" is "SEA OTTER", "MABC 7" is "MABC7", and "Νίκος" is "ΝΙΚΟΣ". A real station that differs from the vessel only in those ways is refused too. A blank is nobody's name.
+
+Nothing else is ignored, so "ø" isn't "o", "2" isn't "II", and a vessel that's respelled like that can pass as its own relay. The vessel's fields, and the match with the station's register entry, are always compared character for character.
+
+NOTES.md has the finer rules, including those for Turkish and Greek capitals.
 
 ## What's proved
 **The check** (proved.stet, mayday.stet). These hold for any two messages and any contents of the two registers, with lookups that just return a register's entry.
@@ -98,7 +109,8 @@ The proofs are about calls that return, so they don't cover running out of memor
 ## What's only tested
 - **That a lookup can't change anything.** The compiler refuses one that would change a message, a register that it captures, a file or anything behind a port, and test/misuse.sh checks that it still does for each lookup. The compiler takes a host's word that an operation marked `readonly` only reads.
 - Lookups that read through a port, or that match a key loosely.
-- That case, surrounding spaces, zero-width characters and the encoding of accents don't make a station sound different, and that a blank detail is missing.
+- That case, spaces, punctuation, accents and characters that aren't drawn don't make a station sound different, and that adding any other character does. Every character that Unicode defines is tried.
+- That a blank detail is missing.
 - The order of a line's faults, and that none is listed twice.
 - The words of a printed line, the fields' labels, and the order of the values that it quotes.
 - That a quoted value reads back whole, and that control and invisible characters are spelled out. Letters aren't, so an alteration can print as two values that look the same, as when only an accent's encoding changed.

@@ -261,7 +261,7 @@ test "a station that differs from the vessel by a digit or a letter passes" {
   expect check_listed(original, name, call_sign).passes()
 }
 
-// The code and its claims both rely on `sound_key`, so these say what it has to ignore.
+// The code and its claims both rely on `sound_keys`, so these say what it has to ignore.
 test "a detail that sounds like the vessel's or the last sender's is refused, and no other is" {
   (own, sent, is_alike) = each(
     ("Otter", "OTTER", true),

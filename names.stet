@@ -1,13 +1,29 @@
 // Which names and call signs sound the same on the air.
 import unicode
 
-// Two names have the same key if they differ only in case, in spaces at either end, in characters
-// that aren't drawn, or in the encoding of accents. The claims take this as the meaning of sounding
-// alike, so it's only tested.
-pub fn sound_key(name: Str) -> Text {
-  drawn = Text.from_chars(name.char_list().filter(c => not unicode.is_default_ignorable(c)))
+// Two names share a key if they differ only in case, spaces, punctuation, accents or characters
+// that aren't drawn. The claims take this as the meaning of sounding alike, so it's only tested.
+pub fn sound_keys(name: Str) -> List<Text> {
+  drawn = without(name, unicode.is_default_ignorable)
 
-  // In Turkish, ı goes with I and i with İ. A name doesn't say which language's capitals it's in,
-  // so all four count as one letter. That can leave an accent to be joined to its i again.
-  unicode.name_key(unicode.name_key(drawn).replace("ı", "i").replace("i\u{307}", "i"))
+  // The iota under ᾳ is an accent, but in capitals it's a letter. So ᾳ is both ΑΙ and Α, which
+  // aren't each other, and one key won't do.
+  if not drawn.contains(iota_subscript) { return [key_of(drawn)] }
+  [key_of(drawn), key_of(drawn.replace(iota_subscript, ""))]
+}
+
+const iota_subscript = "\u{345}"
+
+// In Turkish, ı goes with I and i with İ. A name doesn't say which language's capitals it's in, so
+// all four count as one letter. The dot of İ goes with the other accents.
+fn key_of(name: Str) -> Text { without(unicode.name_key(name), is_silent).replace("ı", "i") }
+
+// Returns the rest of the text, with each mark apart from its letter. Marks that were parted by a
+// dropped character have to be put in order again.
+fn without(text: Str, is_dropped: fn(Char) -> Bool) -> Text {
+  unicode.nfd(Text.from_chars(unicode.nfd(text).char_list().filter(c => not is_dropped(c))))
+}
+
+fn is_silent(c: Char) -> Bool {
+  c.is_space() or unicode.category(c).label.starts_with("P") or c is '\u{300}'..='\u{36f}'
 }

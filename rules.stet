@@ -1,7 +1,7 @@
 // The terms that the package's claims are stated in. They're kept apart from the code, and call
-// none of it but `sound_key`, so that one slip can't change both.
+// none of it but `sound_keys`, so that one slip can't change both.
 import ./message { Entry, Field }
-import ./names { sound_key }
+import ./names { sound_keys }
 import ./report { Fault }
 import ./station { Station, Vessel }
 
@@ -68,11 +68,15 @@ pub spec fn vessel_part(message: [Entry]) -> [Entry] {
   message.filter(entry => is_about_vessel(entry.field))
 }
 
+spec fn sound_alike(a: Str, b: Str) -> Bool {
+  any key in sound_keys(a) { sound_keys(b).has(key) }
+}
+
 // Whether any of the values sounds like one of the others. A blank isn't anyone's.
 pub spec fn overlaps(values: [Text], others: [Text]) -> Bool {
   any value in values {
     any other in others {
-      not value.is_blank() and not other.is_blank() and sound_key(value) == sound_key(other)
+      not value.is_blank() and not other.is_blank() and sound_alike(value, other)
     }
   }
 }

@@ -1,5 +1,5 @@
 // The rules for the relaying station's details, which a relay has to fill in afresh.
-import ./names { sound_key }
+import ./names { sound_keys }
 import ./report { Fault }
 import ./rules { is_as_listed, judges_detail, overlaps }
 
@@ -54,6 +54,6 @@ fn register_faults(given: [Text], listed: Str?) -> List<Fault> {
 fn any_sound_alike(given: [Text], others: [Text]) -> Bool {
   claim result == overlaps(given, others)
 
-  keys = Set.of(others.filter(other => not other.is_blank()).map(other => sound_key(other)))
-  given.any(value => not value.is_blank() and keys.has(sound_key(value)))
+  keys = Set.of(others.filter(other => not other.is_blank()).flat_map(other => sound_keys(other)))
+  given.any(value => not value.is_blank() and sound_keys(value).any(key => keys.has(key)))
 }
