@@ -91,6 +91,42 @@ test "the same meaning in other characters is an alteration" {
   expect all_faults(found) == [(field, :altered)]
 }
 
+fn printed_line(found: Report, field: Field) -> Text { "{found.lines[Int(field)]}" }
+
+test "the line of an altered field points to the first difference" {
+  original: List<Entry> = [Entry(:position, "50 06 N 005 32 W"), Entry(:persons_on_board, "1")]
+  found =
+    check_repeat(original, [Entry(:position, "50 06 N 005 23 W"), Entry(:persons_on_board, "12")])
+
+  expect printed_line(found, :position)
+    == `position: "50 06 N 005 32 W" was altered to "50 06 N 005 23 W" `
+      + `(character 13: "2" instead of "3")`
+
+  expect printed_line(found, :persons_on_board)
+    == `persons on board: "1" was altered to "12" (character 2: "2" instead of nothing)`
+}
+
+test "a difference between values that look the same is spelled out" {
+  (said, relayed, pointer) = each(
+    ("MABC7", "M\u{410}BC7", `(character 2: "\u{0410}" instead of "A")`),
+    ("Ren\u{e9}", "Rene\u{301}", `(character 4: "e" instead of "\u{00e9}")`),
+  )
+
+  found = check_repeat([Entry(:vessel_name, said)], [Entry(:vessel_name, relayed)])
+  expect printed_line(found, :vessel_name)
+    == "vessel name: \"{said}\" was altered to \"{relayed}\" {pointer}"
+}
+
+test "the line of a repeated field says which value differs, if any does" {
+  name = Entry(:vessel_name, "Sea Otter")
+  clipped = check_repeat([name, name, name], [name, Entry(:vessel_name, "Sea Otte")])
+  expect printed_line(clipped, :vessel_name)
+    .ends_with(`"Sea Otte" (value 2, character 9: nothing instead of "r")`)
+
+  once = check_repeat([name, name, name], [name])
+  expect printed_line(once, :vessel_name).ends_with(`was altered to "Sea Otter"`)
+}
+
 test "a field that only one message has is dropped or added" {
   field = each(call()).field
   expect all_faults(check_repeat(call(), without(call(), field))) == [(field, :dropped)]
@@ -196,6 +232,14 @@ test "the station's name has to be the one that's listed for its call sign" {
   name = each("Valentia Radio", "FALMOUTH COASTGUARD", "Falmouth")
   expect all_faults(check_sender(sent_by(name, "GKF")))
     == [(:station_name, :differs_from_register("Falmouth Coastguard"))]
+}
+
+test "the line of a station's detail points to where it differs from the register" {
+  found = check_sender(sent_by("Falmouth Coast Guard", "GKF"))
+  expect all_faults(found) == [(:station_name, :differs_from_register("Falmouth Coastguard"))]
+  expect printed_line(found, :station_name)
+    == `station name: "Falmouth Coast Guard" should be "Falmouth Coastguard" `
+      + `(character 15: " " instead of "g")`
 }
 
 test "a relay can't come from two stations" {

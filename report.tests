@@ -43,14 +43,15 @@ test "a line says what became of its field" {
   expect shown(:position, ["A"], [], [:dropped]) == `position: "A" was dropped`
   expect shown(:position, [], ["B"], [:added]) == `position: "B" was added`
   expect shown(:position, ["A"], ["B"], [:altered, :reordered(:call_sign)])
-    == `position: "A" was altered to "B"; changed places with call sign`
+    == `position: "A" was altered to "B" (character 1: "B" instead of "A"); `
+      + "changed places with call sign"
 }
 
 test "a line says what's wrong with a station's detail" {
   (fault, words): (Fault, Str) = each(
     (:missing, "missing"),
     (:no_register_entry, `no register entry confirms "B"`),
-    (:differs_from_register("C"), `"B" should be "C"`),
+    (:differs_from_register("C"), `"B" should be "C" (character 1: "B" instead of "C")`),
     (:vessels_own, `"B" is the distressed vessel's own`),
     (:unchanged, `"B" was left unchanged from the original`),
   )
@@ -61,12 +62,13 @@ test "a line says what's wrong with a station's detail" {
 test "a line quotes every value of a field that's repeated, in order" {
   said = `"B", "A", "B"`
   relayed = `"D", "", "C"`
+  pointer = `(value 1, character 1: "D" instead of`
   (fault, words): (Fault, Text) = each(
     (:dropped, "{said} was dropped"),
     (:added, "{relayed} was added"),
-    (:altered, "{said} was altered to {relayed}"),
+    (:altered, "{said} was altered to {relayed} {pointer} \"B\")"),
     (:no_register_entry, "no register entry confirms {relayed}"),
-    (:differs_from_register("C"), "{relayed} should be \"C\""),
+    (:differs_from_register("C"), "{relayed} should be \"C\" {pointer} \"C\")"),
     (:vessels_own, "{relayed} is the distressed vessel's own"),
     (:unchanged, "{relayed} was left unchanged from the original"),
   )
@@ -78,7 +80,8 @@ test "a line gives every fault, however many it has" {
   faults = Field.all[..3].map(other => Fault.reordered(other)) + [Fault.altered]
   expect shown(:position, ["A"], ["B"], faults)
     == "position: changed places with vessel name; changed places with call sign; "
-      + `changed places with identity number; "A" was altered to "B"`
+      + `changed places with identity number; "A" was altered to "B" `
+      + `(character 1: "B" instead of "A")`
 }
 
 test "characters that can't be seen are spelled out" {

@@ -19,12 +19,14 @@ test "the careful relay passes, and each slip in the hurried one is named" {
     `  vessel name: changed places with call sign`,
     `  call sign: changed places with vessel name`,
     `  identity number: ok, "235001234"`,
-    `  position: "50 06 N 005 32 W" was altered to "50 06 N 005 23 W"`,
+    `  position: "50 06 N 005 32 W" was altered to "50 06 N 005 23 W" `
+      + `(character 13: "2" instead of "3")`,
     `  nature of distress: ok, "sinking"`,
     `  assistance required: not given`,
     `  persons on board: "4" was dropped`,
     `  other information: not given`,
-    `  station name: "Sea Otter" should be "Kittiwake"; "Sea Otter" is the distressed vessel's own`,
+    `  station name: "Sea Otter" should be "Kittiwake" (character 1: "S" instead of "K"); `
+      + `"Sea Otter" is the distressed vessel's own`,
     `  station call sign: ok, "MDEF2"`,
   ]
 }
