@@ -148,3 +148,70 @@ test "a character is only printed as itself if it has a shape, and each letter w
 
   expect wrong.first_items(8) == []
 }
+
+// Each is the end of the relay's value, the end of the right one, and how their first characters
+// are printed. Some of those start with the same byte.
+const endings: List<(Text, Text, Text)> = [
+  ("ab", "bb", `"a" instead of "b"`),
+  ("\u{e8}x", "\u{e9}", `"\u{00e8}" instead of "\u{00e9}"`),
+  ("\u{301}", "", `"\u{0301}" instead of nothing`),
+  ("", "\u{1f6df}!", `nothing instead of "\u{1f6df}"`),
+  ("\"", "\\", `"\"" instead of "\\"`),
+  ("\n", " ", `"\u{000a}" instead of " "`),
+]
+
+test "an altered line points to the first difference, wherever it's put" (
+  agreed: List<Text>,
+  start: Text,
+  said_later: List<Text>,
+  relayed_later: List<Text>,
+) {
+  (relayed_end, said_end, sides) = each(endings)
+  said = agreed + [start + said_end] + said_later
+  relayed = agreed + [start + relayed_end] + relayed_later
+  number = if said.size == 1 and relayed.size == 1 { "" } else { "value {agreed.size + 1}, " }
+  expect shown(:position, said, relayed, [:altered])
+    == "position: {quoted_list(said)} was altered to {quoted_list(relayed)} "
+      + "({number}character {start.char_count() + 1}: {sides})"
+}
+
+test "a detail's line points to the first difference from the register, wherever it's put" (
+  right_copies: u8,
+  start: Text,
+  previous: List<Text>,
+  later: List<Text>,
+) {
+  (relayed_end, listed_end, sides) = each(endings)
+  listed = start + listed_end
+  relayed = List.filled(right_copies, listed) + [start + relayed_end] + later
+  number = if relayed.size == 1 { "" } else { "value {Int(right_copies) + 1}, " }
+  expect shown(:station_name, previous, relayed, [:differs_from_register(listed)])
+    == "station name: {quoted_list(relayed)} should be {quoted(listed)} "
+      + "({number}character {start.char_count() + 1}: {sides})"
+}
+
+test "a line points to nothing if only the number of values differs" (
+  first: Text,
+  agreed: List<Text>,
+  extra: Text,
+) {
+  fewer = [first] + agreed
+  (said, relayed) = each((fewer, fewer + [extra]), (fewer + [extra], fewer))
+  expect shown(:position, said, relayed, [:altered])
+    == "position: {quoted_list(said)} was altered to {quoted_list(relayed)}"
+}
+
+test "whichever character a line points to is printed in ASCII, and reads back as itself" {
+  set_time_limit(120s)
+  var wrong = List<Text>()
+  for code in 0..=0x10ffff {
+    c = Char.of(u32(code)) else continue
+    (_, pointer) = shown(:position, [""], ["{c}"], [:altered]).cut_text(" (character 1: ")
+    side = (pointer else "").trim_suffix(" instead of nothing)")
+    is_plain = side.bytes.all(byte => byte is ' '..='~')
+    if not is_plain or unquoted(side) != "{c}" { wrong.push(code.hex(4)) }
+    if c is ' '..='~' and side != quoted("{c}") { wrong.push(code.hex(4)) }
+  }
+
+  expect wrong.first_items(8) == []
+}
