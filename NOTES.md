@@ -1,7 +1,7 @@
 # Notes
 
 ## Open questions
-- **Should a printed line point to where two values differ?** Here it only quotes both. They can look the same, as with an accent's encoding or a Cyrillic "е", though the check fails and names the field. Spelling out all but ASCII would show it, but make such names hard to read.
+None.
 
 ## Rules that must always hold
 1. A relay never passes if the vessel's name, call sign, identity number, position or persons on board differs from the original by even one character, and the report names the field.
@@ -13,6 +13,7 @@
 7. A lookup can't change a record or a message.
 8. A printed report starts with PASS only if no field has a fault, and no value can forge a line of it.
 9. A printed line quotes every value of a field that was dropped, added or altered.
+10. When a line points to a character, the two values agree before it and differ at it, and the two sides never print alike.
 
 ## Other rules
 - A field that neither message has is reported as "not given", and doesn't fail the relay, even if the original is empty.

@@ -42,7 +42,7 @@ FAIL: position, persons on board
   vessel name: ok, "Sea Otter"
   call sign: ok, "MABC7"
   identity number: ok, "235001234"
-  position: "50 06 N 005 32 W" was altered to "50 06 N 005 23 W"
+  position: "50 06 N 005 32 W" was altered to "50 06 N 005 23 W" (character 13: "2" instead of "3")
   nature of distress: not given
   assistance required: not given
   persons on board: "4" was dropped
@@ -74,6 +74,12 @@ The vessel is looked up only by its identity number. Without one, the check know
 | `differs_from_register(text)` | station | The station's entry has that text instead |
 | `vessels_own` | station | It's the distressed vessel's, by the original or by the vessel register |
 | `unchanged` | station | It's that of the original's sender |
+
+The words of an `altered` or `differs_from_register` fault are followed by the first difference, as in `(character 2: "\u{0410}" instead of "A")`.
+- The relay's character comes first, and then the original's or the register's. Characters are Unicode code points, counted from 1.
+- Anything outside printable ASCII is spelled out there. A value that has already ended is `nothing`.
+- Repeated values are paired in order with the original's, or each with the register's, and the line points into the first pair that differs. It gives that pair's number, as in `(value 2, character 5: …)`, if the relay repeats the field, or if the original does and it's one of the vessel's.
+- If only the number of values differs, nothing is added.
 
 ## When two names are the same
 Operators log by ear, and registers are often in bare capitals. So in deciding `vessels_own` and `unchanged`, the check ignores these, wherever they stand in a name or a call sign:
@@ -113,5 +119,6 @@ The proofs are about calls that return, so they don't cover running out of memor
 - That a blank detail is missing.
 - The order of a line's faults, and that none is listed twice.
 - The words of a printed line, the fields' labels, and the order of the values that it quotes.
-- That a quoted value reads back whole, and that control and invisible characters are spelled out. Letters aren't, so an alteration can print as two values that look the same, as when only an accent's encoding changed.
+- That a quoted value reads back whole, and that control and invisible characters are spelled out.
+- That a line points to the first difference, and that its two sides never print alike.
 - That two messages of half a million entries are checked and printed (test/large.stet). It takes about two seconds, but the test doesn't time it.

@@ -1,5 +1,6 @@
 // What a check found, field by field.
 import unicode
+import ./difference { Difference }
 import ./message { Field }
 import ./text_lemmas { split_undoes_join }
 
@@ -117,13 +118,34 @@ fn Line.explain(self, fault: Fault) -> Text {
     :dropped => "{quoted_list(@original)} was dropped"
     :added => "{quoted_list(@relayed)} was added"
     :altered => "{quoted_list(@original)} was altered to {quoted_list(@relayed)}"
+      + @pointer(difference.from_original(@relayed, @original))
     :reordered(other) => "changed places with {other.label}"
     :missing => "missing"
     :no_register_entry => "no register entry confirms {quoted_list(@relayed)}"
     :differs_from_register(listed) => "{quoted_list(@relayed)} should be {quoted(listed)}"
+      + @pointer(difference.from_register(@relayed, listed))
     :vessels_own => "{quoted_list(@relayed)} is the distressed vessel's own"
     :unchanged => "{quoted_list(@relayed)} was left unchanged from the original"
   }
+}
+
+// The words that follow a fault's own to show its first difference, if it has one.
+fn Line.pointer(self, first: Difference?) -> Text {
+  claim not result.has('\n')
+
+  found = first else return ""
+  is_repeated = @relayed.size > 1 or (@field.is_verbatim and @original.size > 1)
+  value = if is_repeated { "value {found.pair + 1}, " } else { "" }
+  sides = "{quoted_side(found.relayed)} instead of {quoted_side(found.expected)}"
+  " ({value}character {found.at + 1}: {sides})"
+}
+
+// Any character outside ASCII could look just like the other side's, so it's spelled out.
+fn quoted_side(side: Char?) -> Text {
+  claim not result.has('\n')
+
+  c = side else return "nothing"
+  if c is ' '..='~' { quoted("{c}") } else { "\"{spelled_out(c)}\"" }
 }
 
 fn quoted_list(values: [Text]) -> Text {
@@ -142,7 +164,7 @@ fn quoted(value: Str) -> Text {
     invariant not out.has('\n')
 
     if c.is_unsafe_to_print() or not can_be_seen(c) {
-      out.add("\\u\{{Int(c).hex(4)}}")
+      out.add(spelled_out(c))
     } else {
       if c is '"' | '\\' { out.push('\\') }
       out.push_char(c)
@@ -151,6 +173,8 @@ fn quoted(value: Str) -> Text {
 
   out + "\""
 }
+
+fn spelled_out(c: Char) -> Text { "\\u\{{Int(c).hex(4)}}" }
 
 // Unicode counts the empty Braille cell and the null notehead as symbols, but they draw nothing.
 fn can_be_seen(c: Char) -> Bool {

@@ -14,6 +14,9 @@ fn main() -> u8 {
   }
 
   relay.push(Entry(:position, "the last word"))
+  original.push(Entry(:other_information, "{"é".repeat(1_000_000)}1"))
+  relay.push(Entry(:other_information, "{"é".repeat(1_000_000)}2"))
+  relay.push(Entry(:station_name, "GKG"))
   report = mayday.check(
     original,
     relay,
@@ -24,9 +27,11 @@ fn main() -> u8 {
   text = "{report}"
   lines = text.lines()
   is_right = lines.size == 11
-    and lines[0] == "FAIL: position"
+    and lines[0] == "FAIL: position, other information, station name"
     and lines[4].ends_with(`"said 49999", "the last word"`)
     and lines[4].count(`"said `) == 2 * copies
+    and lines[8].ends_with(`(value 50001, character 1000001: "2" instead of "1")`)
+    and lines[9].ends_with(`(value 50001, character 3: "G" instead of "F")`)
 
   if not is_right {
     Log.line("the report is wrong, and starts with {text.first_bytes(80)}")
