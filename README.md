@@ -105,10 +105,11 @@ NOTES.md has the finer rules, including those for Turkish and Greek capitals.
 
 A blank is never looked up. If the registers fail for some keys, `check` fails exactly when it needs one of those, and the failure is that register's. It needs each identity number in the original that isn't blank, and the relay's first station call sign that isn't.
 
-**The printed report** (report.stet). These hold for any report.
+**The printed report** (report.stet, difference.stet). These hold for any report.
 - The first line is `PASS` exactly when no field has a fault. Otherwise it's `FAIL:` and just the fields that have one.
 - One line follows for each field, and nothing else. No value can put a line feed in it.
 - A line quotes every original value of a field that was dropped or altered. It quotes every relayed value too, unless the field's only faults are `dropped`, `missing` or `reordered`.
+- For an `altered` or `differs_from_register` fault, a difference is found exactly when some pair of values differs, and the line has the words for it. It's in the first such pair, whose values agree before that character and differ at it. Putting it into words is only tested.
 
 The proofs are about calls that return, so they don't cover running out of memory. They take Stet's word for what's blank, and which names sound alike (names.stet) is only tested.
 
@@ -120,5 +121,5 @@ The proofs are about calls that return, so they don't cover running out of memor
 - The order of a line's faults, and that none is listed twice.
 - The words of a printed line, the fields' labels, and the order of the values that it quotes.
 - That a quoted value reads back whole, and that control and invisible characters are spelled out.
-- That a line points to the first difference, and that its two sides never print alike.
+- The words that point to a difference, including their numbers and where they stand in the line, and that the two sides never print alike. Every character is printed and read back.
 - That two messages of half a million entries are checked and printed (test/large.stet). It takes about two seconds, but the test doesn't time it.

@@ -4,6 +4,8 @@ import unicode
 // Two names share a key if they differ only in case, spaces, punctuation, accents or characters
 // that aren't drawn. The claims take this as the meaning of sounding alike, so it's only tested.
 pub fn sound_keys(name: Str) -> List<Text> {
+  claim result.size > 0
+
   drawn = without(name, unicode.is_default_ignorable)
 
   // The iota under ᾳ is an accent, but in capitals it's a letter. So ᾳ is both ΑΙ and Α, which

@@ -95,6 +95,9 @@ pub Line is Shown {
       every value in @relayed { result.contains(quoted(value)) }
     }
 
+    // The operator is shown where to look, even if two values look the same.
+    claim every fault in @faults { @shows_difference(result, fault) }
+
     if @faults.is_empty() {
       state = if @relayed.is_empty() { "not given" } else { "ok, {quoted_list(@relayed)}" }
       return "{@field.label}: {state}"
@@ -109,10 +112,21 @@ spec fn is_about_relayed_text(fault: Fault) -> Bool {
   fault is not :dropped | :missing | :reordered(_)
 }
 
+// Whether a text has the pointer that goes with a fault, if any does.
+spec fn Line.shows_difference(self, text: Str, fault: Fault) -> Bool {
+  match fault {
+    :altered => text.contains(@pointer(difference.from_original(@relayed, @original)))
+    :differs_from_register(listed) =>
+      text.contains(@pointer(difference.from_register(@relayed, listed)))
+    else => true
+  }
+}
+
 fn Line.explain(self, fault: Fault) -> Text {
   claim not result.has('\n')
   claim if fault is :dropped | :altered { result.contains(quoted_list(@original)) }
   claim if is_about_relayed_text(fault) { result.contains(quoted_list(@relayed)) }
+  claim @shows_difference(result, fault)
 
   match fault {
     :dropped => "{quoted_list(@original)} was dropped"

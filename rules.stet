@@ -68,8 +68,9 @@ pub spec fn vessel_part(message: [Entry]) -> [Entry] {
   message.filter(entry => is_about_vessel(entry.field))
 }
 
+// A name sounds like itself, whatever its keys are.
 spec fn sound_alike(a: Str, b: Str) -> Bool {
-  any key in sound_keys(a) { sound_keys(b).has(key) }
+  a == b or any key in sound_keys(a) { sound_keys(b).has(key) }
 }
 
 // Whether any of the values sounds like one of the others. A blank isn't anyone's.

@@ -54,6 +54,30 @@ fn register_faults(given: [Text], listed: Str?) -> List<Fault> {
 fn any_sound_alike(given: [Text], others: [Text]) -> Bool {
   claim result == overlaps(given, others)
 
-  keys = Set.of(others.filter(other => not other.is_blank()).flat_map(other => sound_keys(other)))
-  given.any(value => not value.is_blank() and sound_keys(value).any(key => keys.has(key)))
+  keys = sounds_of(others)
+  given.any(value => not value.is_blank() and has_sound(keys, value))
+}
+
+fn has_sound(keys: Set<Text>, name: Str) -> Bool {
+  claim result == any key in sound_keys(name) { keys.has(key) }
+
+  sound_keys(name).any(key => keys.has(key))
+}
+
+// The keys of all the names that aren't blank.
+fn sounds_of(names: [Text]) -> Set<Text> {
+  claim every key: Text {
+    result.has(key) == any name in names { not name.is_blank() and sound_keys(name).has(key) }
+  }
+
+  var keys = Set<Text>()
+  for at, name in names {
+    invariant every key: Text {
+      keys.has(key) == any done in names[..at] { not done.is_blank() and sound_keys(done).has(key) }
+    }
+
+    if not name.is_blank() { keys.extend(sound_keys(name)) }
+  }
+
+  keys
 }
