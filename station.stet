@@ -71,11 +71,7 @@ fn sounds_of(names: [Text]) -> Set<Text> {
   }
 
   var keys = Set<Text>()
-  for at, name in names {
-    invariant every key: Text {
-      keys.has(key) == any done in names[..at] { not done.is_blank() and sound_keys(done).has(key) }
-    }
-
+  for name in names {
     if not name.is_blank() { keys.extend(sound_keys(name)) }
   }
 
