@@ -1,19 +1,21 @@
 # Notes
 
 ## Open questions
-None.
+- If a line of a transcript ends with a name and a comma, and the next opens with words that fit no row, both exceptions to continuing a value apply. Are the words another name? For now they're other information, as at the start of any line.
 
 ## Rules that must always hold
 1. A relay never passes if the vessel's name, call sign, identity number, position or persons on board differs from the original by even one character, and the report names the field.
 2. Whatever was dropped, added, altered or reordered is reported. Another slip never hides that two fields were swapped outright.
 3. A relay never passes unless it gives the relaying station's name and call sign, just as the register has them.
-4. A relay never passes if the station's name or call sign is the distressed vessel's own, or was left as it was in the original, even if it differs in case, spaces, punctuation or accents.
+4. A relay never passes if the station's name or call sign is the distressed vessel's own, or was left as it was in the original, even if it differs in case, spaces, punctuation or accents. The owner accepts the limit on iota subscripts below.
 5. A faithful relay from a registered station that's distinct from the vessel and the original's sender passes.
 6. Every report has one line for each field, with every value that each message gave for it.
 7. A lookup can't change a record or a message.
 8. A printed report starts with PASS only if no field has a fault, and no value can forge a line of it.
 9. A printed line quotes every value of a field that was dropped, added or altered.
 10. When a line points to a character, the two values agree before it and differ at it, and the two sides never print alike.
+11. Each value that's read from a transcript is exactly its text at the place given, and values come in order without overlapping.
+12. No word of a transcript is lost. Outside the values there are only spaces, marks that end clauses, cues, skipped words and repeats that are left out.
 
 ## Other rules
 - A field that neither message has is reported as "not given", and doesn't fail the relay, even if the original is empty.
@@ -28,3 +30,18 @@ None.
 - A name that's all punctuation or accents isn't blank, and sounds the same as any other such name. A station "..." can't relay for a vessel "?".
 - So that Turkish capitals don't count either, i, ı, I and İ all sound the same. A station "Kir" can't relay for a vessel "Kır".
 - The Greek iota subscript (U+0345) is an accent, but in capitals it's the letter Ι. So a name sounds the same with all its subscripts dropped, or with all of them written as letters, though not with some of each. Neither "ΘΡΑΚΗ" nor "ΘΡΑΙΚΗ" can relay for "Θρᾴκη", but they can for each other.
+
+### Transcripts
+- Lines and characters are counted from 1, and characters are code points. A line ends at a line feed, and any other white space is a space.
+- A clause ends at the line's end, or at a comma or full stop before a space or the line's end. The mark isn't part of it.
+- MAYDAY RELAY, plain MAYDAY and ALL STATIONS are skipped as often as they open a clause, and then OVER if it's all that's left.
+- The first of these rows that fits the remaining words gives their field: a closing PERSONS ON BOARD or PERSON ON BOARD; an opening PERSONS ON BOARD, THIS IS, RECEIVED FROM, CALL SIGN, MMSI, POSITION, MY POSITION IS, I AM, WE ARE, I REQUIRE or WE REQUIRE, which may end in a colon; or a plain MAYDAY just before them in their clause.
+- Words that fit no row continue the line's previous value. After a name and a comma they're another name. They begin other information if they open the line, or directly follow skipped words or a closing cue.
+- A transcript that opens with MAYDAY RELAY has a heading, until a plain MAYDAY or a cue other than THIS IS, CALL SIGN and MMSI. There the first two give the station's details, and MMSI with just nine ASCII digits is skipped.
+- A name, call sign or identity number that's exactly an earlier value of its field is left out. Every other repeat is kept.
+- A transcript is refused if its first word isn't MAYDAY, and otherwise at the first line where a cue has no value in its clause.
+- Only spaces and the marks that end clauses part words. So "MAYDAY!" and "MAYDAY:" aren't MAYDAY, "Position:50" has no cue, and in "Position : 50" the colon is part of the value.
+- A clause with no words is ignored along with its mark. So "This is Tern, . Puffin" gives two names, and "This is Tern. , Puffin" gives one.
+- Skipped words come between a name and what follows, so in "This is Tern, all stations, Puffin" the last word is other information. So is a word just after the station's own number.
+- The station's own number is also skipped if skipped words open its clause, or if MMSI has a colon. Any other MMSI in the heading is the vessel's identity number, and the heading goes on.
+- A value is only taken for a repeat once it's whole, so "This is Tern, Tern. Two" gives "Tern" and "Tern. Two".
