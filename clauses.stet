@@ -1,0 +1,44 @@
+// How a line of a transcript divides into words and clauses.
+
+// `start` and `end` count the line's characters from 0. `mark` is the comma or full stop that ends
+// the word's clause, if it's the last word there.
+pub data Word { start: Size, end: Size, capitals: Text, mark: Char? }
+
+pub fn words_of(line: [Char]) -> List<Word> {
+  var words = List<Word>(), start = 0
+  for at in 0..line.size {
+    end = at + 1
+    if is_gap(line, at) {
+      start = end
+    } else if end == line.size or is_gap(line, end) {
+      capitals = Text.from_chars(line[start..end]).upper_ascii()
+      words.push(Word { start, end, capitals, mark: opening_mark(line[end..]) })
+    }
+  }
+
+  words
+}
+
+// Returns how many of the words are in the first one's clause.
+pub fn clause_size(words: [Word]) -> Size {
+  last = words.find_where(word => word.mark is not none) else return words.size
+  last + 1
+}
+
+fn is_gap(line: [Char], at: Size) -> Bool {
+  require at < line.size
+
+  line[at].is_space() or is_mark(line, at)
+}
+
+fn is_mark(line: [Char], at: Size) -> Bool {
+  require at < line.size
+
+  line[at] is ',' | '.' and (at + 1 == line.size or line[at + 1].is_space())
+}
+
+// Only the first mark after a word counts. Any others end clauses that have no words.
+fn opening_mark(rest: [Char]) -> Char? {
+  at = try rest.find_where(c => not c.is_space())
+  if is_mark(rest, at) { rest[at] } else { none }
+}
