@@ -13,6 +13,7 @@ import ./rules {
   judges_name, judges_wording, overlaps, vessel_part,
 }
 import ./station
+import ./transcript { values_in }
 import ./verbatim
 
 pub type Field = message.Field
@@ -22,6 +23,12 @@ pub type Vessel = station.Vessel
 pub type Fault = report.Fault
 pub type Line = report.Line
 pub type Report = report.Report
+pub type Value = transcript.Value
+pub type Reading = transcript.Reading
+pub type Refusal = transcript.Refusal
+
+// Reads the logged words of a call or a relay. README.md has the rules, and their limits.
+pub fn read_transcript(text: Str) -> Reading fails Refusal { Reading { values: values_in(text) } }
 
 // Compares a relay with the original, field by field.
 //

@@ -1,0 +1,64 @@
+// What the set phrases in a clause say about the rest of its words, which are given in capitals.
+import ./message { Field }
+
+// A clause's words in `start..end`, which are neither skipped nor a cue. There are none if a cue
+// has no value. `field` is none if it depends on what came before, and `is_closed` says that the
+// cue follows the words, so nothing can continue them.
+pub data Part { field: Field?, start: Size, end: Size, is_closed: Bool = false }
+
+// Returns none if the whole clause is skipped.
+pub fn part_of(clause: [Text]) -> Part? {
+  var start = 0, uncued: Field? = none
+  while opener_of(clause[start..]) is some(opener) {
+    start += opener.size
+    uncued = opener.introduces
+  }
+
+  rest = clause[start..]
+  if rest is [] | ["OVER"] { return none }
+
+  cue = cue_of(rest) else return Part { field: uncued, start, end: clause.size }
+  Part {
+    field: cue.field,
+    start: start + cue.before,
+    end: clause.size - cue.after,
+    is_closed: cue.after > 0,
+  }
+}
+
+// The phrases that are skipped when they open a clause, and the field of words that directly follow
+// one without a cue.
+pub table Opener | size: Size | introduces: Field {
+  mayday_relay   | 2          | :other_information
+  mayday         | 1          | :vessel_name
+  all_stations   | 2          | :other_information
+}
+
+pub fn opener_of(words: [Text]) -> Opener? {
+  match words {
+    ["MAYDAY", "RELAY", ..] => :mayday_relay
+    ["MAYDAY", ..] => :mayday
+    ["ALL", "STATIONS", ..] => :all_stations
+    else => none
+  }
+}
+
+// A cue is so many words before its value, or after it.
+data Cue { field: Field, before: Size = 0, after: Size = 0 }
+
+fn cue_of(words: [Text]) -> Cue? {
+  match words {
+    [.., "PERSONS" | "PERSON", "ON", "BOARD"] => Cue { field: :persons_on_board, after: 3 }
+    ["PERSONS", "ON", "BOARD" | "BOARD:", ..] => Cue { field: :persons_on_board, before: 3 }
+    ["THIS", "IS" | "IS:", ..] => Cue { field: :vessel_name, before: 2 }
+    ["RECEIVED", "FROM" | "FROM:", ..] => Cue { field: :vessel_name, before: 2 }
+    ["CALL", "SIGN" | "SIGN:", ..] => Cue { field: :call_sign, before: 2 }
+    ["MMSI" | "MMSI:", ..] => Cue { field: :identity_number, before: 1 }
+    ["POSITION" | "POSITION:", ..] => Cue { field: :position, before: 1 }
+    ["MY", "POSITION", "IS" | "IS:", ..] => Cue { field: :position, before: 3 }
+    ["I", "AM" | "AM:", ..] => Cue { field: :nature_of_distress, before: 2 }
+    ["WE", "ARE" | "ARE:", ..] => Cue { field: :nature_of_distress, before: 2 }
+    ["I" | "WE", "REQUIRE" | "REQUIRE:", ..] => Cue { field: :assistance_required, before: 2 }
+    else => none
+  }
+}

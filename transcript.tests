@@ -1,0 +1,137 @@
+import ./mayday { read_transcript }
+
+fn placed(text: Str) -> List<Text> {
+  read_transcript(text).values.map(value => {
+    "{value.line}:{value.character} {value.field.label}: {value.text}"
+  })
+}
+
+fn said(text: Str) -> List<Text> {
+  read_transcript(text).message().map(entry => "{entry.field.label}: {entry.value}")
+}
+
+const opening_cues: List<(Text, Field)> = [
+  ("persons on board", :persons_on_board),
+  ("this is", :vessel_name),
+  ("received from", :vessel_name),
+  ("call sign", :call_sign),
+  ("mmsi", :identity_number),
+  ("position", :position),
+  ("my position is", :position),
+  ("i am", :nature_of_distress),
+  ("we are", :nature_of_distress),
+  ("i require", :assistance_required),
+  ("we require", :assistance_required),
+]
+
+test "each cue gives its field, in any case and spacing, with or without a colon" {
+  (phrase, field) = each(opening_cues)
+  cue = each(phrase, phrase.upper_ascii().replace(" ", "\t\u{a0}")) + each("", ":")
+  expect read_transcript("Mayday\n{cue}  a \t b ").values
+    == [Value { field, text: "a \t b", line: 2, character: cue.char_count() + 3 }]
+}
+
+test "a cue has to be whole words at the start of a clause" {
+  words = each(
+    "Positions 50 N",
+    "Position:50 N",
+    "Position:: 50 N",
+    "Our position 50 N",
+    "This: is Tern",
+    "Thıs ıs Tern",
+    "Person on board 1",
+    "4 persons on board:",
+    "4persons on board",
+    "Call, sign MABC7",
+    "Over over",
+  )
+
+  expect said("Mayday\n{words}") == ["other information: {words}"]
+}
+
+test "the first row that fits gives the field" {
+  expect said("Mayday this is 1 person on board") == ["persons on board: this is 1"]
+  expect said("Mayday 4 persons on board") == ["persons on board: 4"]
+  expect said("Mayday position is : over") == ["position: is : over"]
+}
+
+test "only words that directly follow a plain MAYDAY in their clause are a name" {
+  expect said("Mayday all stations mayday relay mayday Tern") == ["vessel name: Tern"]
+  skipped = each("Mayday,", "Mayday all stations", "Mayday mayday relay", "Mayday over.")
+  expect said("{skipped} Tern") == ["other information: Tern"]
+  expect said("Mayday, relay") == ["other information: relay"]
+}
+
+test "words with no cue continue a value, with whatever stands between" {
+  expect said("Mayday, position 50 N , .\t5 W. Drifting.") == ["position: 50 N , .\t5 W. Drifting"]
+  expect said("Mayday, persons on board 4, one injured") == ["persons on board: 4, one injured"]
+  expect said("Mayday, call sign MABC7, MABC7") == ["call sign: MABC7, MABC7"]
+}
+
+test "after a name and a comma comes another name" {
+  expect placed("Mayday Bora Bora, Game Over, Pole Position. Over") == [
+    "1:8 vessel name: Bora Bora",
+    "1:19 vessel name: Game Over",
+    "1:30 vessel name: Pole Position",
+  ]
+
+  expect said("Mayday Tern, . Puffin") == ["vessel name: Tern", "vessel name: Puffin"]
+  expect said("Mayday Tern. , Puffin") == ["vessel name: Tern. , Puffin"]
+}
+
+test "a new line, skipped words or a closing cue begins other information" {
+  between = each("\n", ",\n", ", over, ", ". Mayday. ", ", all stations ", ", all stations, ")
+  expect said("Mayday Tern{between}red, white")
+    == ["vessel name: Tern", "other information: red, white"]
+
+  expect said("Mayday, 4 persons on board, one injured, two sick")
+    == ["persons on board: 4", "other information: one injured, two sick"]
+}
+
+test "other information may be repeated, and a call may have no values" {
+  expect placed("Mayday\nRed hull, white sails\nRed hull, white sails\nWe are 3 persons on board")
+    == [
+      "2:1 other information: Red hull, white sails",
+      "3:1 other information: Red hull, white sails",
+      "4:1 persons on board: We are 3",
+    ]
+
+  expect placed(each("Mayday", "\n . \nmayday over.\n")) == []
+}
+
+test "only a line feed ends a line" {
+  expect placed("Mayday\rTern\u{2028}II\r\n\n\u{1f6df}\u{301}, I am\u{85}aground") == [
+    "1:8 vessel name: Tern\u{2028}II",
+    "3:1 other information: \u{1f6df}\u{301}",
+    "3:10 nature of distress: aground",
+  ]
+}
+
+test "a transcript whose first word isn't MAYDAY is refused, whatever else is wrong with it" {
+  text = each(
+    "",
+    " \n.\n",
+    "PAN PAN, this is Sea Otter, position",
+    "All stations, Mayday",
+    "Over\nMayday",
+    "Mayday! This is Tern",
+    "Mayday: Tern",
+    "Mayday,mayday",
+    "\u{feff}Mayday",
+  )
+
+  expect read_transcript(text) fails :not_mayday
+}
+
+test "a cue with no value in its clause is refused, at the first such line" {
+  expect read_transcript("Mayday Sea Otter\n\nPosition, 50 06 N") fails :cue_without_value(3)
+  expect read_transcript("Mayday person on board") fails :cue_without_value(1)
+
+  cue = each(opening_cues).0 + each("", ":", " .")
+  expect read_transcript("\nMayday {cue}\nTern\n{cue}") fails :cue_without_value(2)
+}
+
+test "a refusal says what's wrong" {
+  expect "{Refusal.not_mayday}" == "the transcript doesn't open with MAYDAY"
+  expect "{Refusal.cue_without_value(3)}" == "a cue has no value on line 3"
+}
