@@ -13,7 +13,7 @@ import ./rules {
   judges_name, judges_wording, overlaps, vessel_part,
 }
 import ./station
-import ./transcript { values_in }
+import ./transcript { values_in, without_repeats }
 import ./verbatim
 
 pub type Field = message.Field
@@ -28,7 +28,9 @@ pub type Reading = transcript.Reading
 pub type Refusal = transcript.Refusal
 
 // Reads the logged words of a call or a relay. README.md has the rules, and their limits.
-pub fn read_transcript(text: Str) -> Reading fails Refusal { Reading { values: values_in(text) } }
+pub fn read_transcript(text: Str) -> Reading fails Refusal {
+  Reading { values: without_repeats(values_in(text)) }
+}
 
 // Compares a relay with the original, field by field.
 //

@@ -99,3 +99,22 @@ fn spans_in(line: [Char]) -> List<Span>? {
 fn another_name(field: Field, mark: Char?) -> Field? {
   if field is :vessel_name | :station_name and mark == ',' { field } else { none }
 }
+
+// Calls repeat who's calling, and a relay needn't do so as often.
+pub fn without_repeats(take values: List<Value>) -> List<Value> {
+  var kept = List<Value>(), heard = Set<(Field, Text)>()
+  for value in take values {
+    if tells_who(value.field) {
+      if heard.has((value.field, value.text)) { continue }
+      heard.add((value.field, value.text))
+    }
+
+    kept.push(value)
+  }
+
+  kept
+}
+
+fn tells_who(field: Field) -> Bool {
+  field is :vessel_name | :call_sign | :identity_number | :station_name | :station_call_sign
+}

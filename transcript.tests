@@ -135,3 +135,42 @@ test "a refusal says what's wrong" {
   expect "{Refusal.not_mayday}" == "the transcript doesn't open with MAYDAY"
   expect "{Refusal.cue_without_value(3)}" == "a cue has no value on line 3"
 }
+
+const call = """
+  MAYDAY MAYDAY MAYDAY
+  This is Sea Otter, Sea Otter, Sea Otter
+  Call sign MABC7, MMSI 235001234
+  Mayday Sea Otter, call sign MABC7, MMSI 235001234
+  My position is 50 06.5 N, 005 32.1 W. We are sinking.
+  I require immediate assistance, 4 persons on board, one injured
+  Over.
+  """
+
+test "a whole call reads as eight values, with or without carriage returns" {
+  expect placed(call.replace("\n", each("\n", "\r\n"))) == [
+    "2:9 vessel name: Sea Otter",
+    "3:11 call sign: MABC7",
+    "3:23 identity number: 235001234",
+    "5:16 position: 50 06.5 N, 005 32.1 W",
+    "5:46 nature of distress: sinking",
+    "6:11 assistance required: immediate assistance",
+    "6:33 persons on board: 4",
+    "6:53 other information: one injured",
+  ]
+}
+
+test "a name is only left out if the whole of it is exactly an earlier one" {
+  expect placed("Mayday mayday mayday this is St. Mary, St. Mary, St Mary")
+    == ["1:30 vessel name: St. Mary", "1:50 vessel name: St Mary"]
+
+  other = each("Tern. Two", "TERN", "Tern\u{200b}")
+  expect said("Mayday Tern, {other}, Tern") == ["vessel name: Tern", "vessel name: {other}"]
+}
+
+test "only who's calling is left out when it's repeated, and only within its field" {
+  (cue, field) = each(opening_cues)
+  is_left_out = field is :vessel_name | :call_sign | :identity_number
+  expect said("Mayday\n{cue} 7\n{cue} 7").size == if is_left_out { 1 } else { 2 }
+  expect said("Mayday 7, call sign 7, MMSI 7")
+    == ["vessel name: 7", "call sign: 7", "identity number: 7"]
+}
