@@ -6,25 +6,31 @@ import ./message { Field }
 // cue follows the words, so nothing can continue them.
 pub data Part { field: Field?, start: Size, end: Size, is_closed: Bool = false }
 
-// Returns none if the whole clause is skipped.
-pub fn part_of(clause: [Text]) -> Part? {
+// Returns none if the whole clause is skipped. `is_heading` is true for as long as a relay's
+// heading lasts, in which the station speaks for itself.
+pub fn part_of(clause: [Text], edit is_heading: Bool) -> Part? {
   var start = 0, uncued: Field? = none
   while opener_of(clause[start..]) is some(opener) {
     start += opener.size
     uncued = opener.introduces
+    if opener == :mayday { is_heading = false }
   }
 
   rest = clause[start..]
   if rest is [] | ["OVER"] { return none }
+  if is_heading and rest is ["MMSI" | "MMSI:", number] and is_nine_digits(number) { return none }
 
   cue = cue_of(rest) else return Part { field: uncued, start, end: clause.size }
+  if cue.in_heading is none { is_heading = false }
   Part {
-    field: cue.field,
+    field: if is_heading { cue.in_heading } else { cue.field },
     start: start + cue.before,
     end: clause.size - cue.after,
     is_closed: cue.after > 0,
   }
 }
+
+fn is_nine_digits(word: Str) -> Bool { word.size == 9 and word.bytes.all(byte => byte.is_digit()) }
 
 // The phrases that are skipped when they open a clause, and the field of words that directly follow
 // one without a cue.
@@ -43,17 +49,26 @@ pub fn opener_of(words: [Text]) -> Opener? {
   }
 }
 
-// A cue is so many words before its value, or after it.
-data Cue { field: Field, before: Size = 0, after: Size = 0 }
+// A cue is so many words before its value, or after it. `in_heading` is the field that it gives in
+// a relay's heading, or none if it ends the heading.
+data Cue { field: Field, in_heading: Field? = none, before: Size = 0, after: Size = 0 }
 
 fn cue_of(words: [Text]) -> Cue? {
   match words {
     [.., "PERSONS" | "PERSON", "ON", "BOARD"] => Cue { field: :persons_on_board, after: 3 }
     ["PERSONS", "ON", "BOARD" | "BOARD:", ..] => Cue { field: :persons_on_board, before: 3 }
-    ["THIS", "IS" | "IS:", ..] => Cue { field: :vessel_name, before: 2 }
+    ["THIS", "IS" | "IS:", ..] => Cue { field: :vessel_name, in_heading: :station_name, before: 2 }
     ["RECEIVED", "FROM" | "FROM:", ..] => Cue { field: :vessel_name, before: 2 }
-    ["CALL", "SIGN" | "SIGN:", ..] => Cue { field: :call_sign, before: 2 }
-    ["MMSI" | "MMSI:", ..] => Cue { field: :identity_number, before: 1 }
+    ["CALL", "SIGN" | "SIGN:", ..] => Cue {
+      field: :call_sign,
+      in_heading: :station_call_sign,
+      before: 2,
+    }
+    ["MMSI" | "MMSI:", ..] => Cue {
+      field: :identity_number,
+      in_heading: :identity_number,
+      before: 1,
+    }
     ["POSITION" | "POSITION:", ..] => Cue { field: :position, before: 1 }
     ["MY", "POSITION", "IS" | "IS:", ..] => Cue { field: :position, before: 3 }
     ["I", "AM" | "AM:", ..] => Cue { field: :nature_of_distress, before: 2 }

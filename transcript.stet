@@ -30,12 +30,16 @@ pub Refusal is Shown {
 
 pub fn values_in(transcript: Str) -> List<Value> fails Refusal {
   lines = transcript.split('\n').list()
-  if opening_of(lines) is not some(:mayday | :mayday_relay) { fail :not_mayday }
+  var is_heading = match opening_of(lines) {
+    some(:mayday_relay) => true
+    some(:mayday) => false
+    else => fail :not_mayday
+  }
 
   var values = List<Value>()
   for index, line in lines {
     chars = line.char_list()
-    spans = spans_in(chars) else fail :cue_without_value(index + 1)
+    spans = spans_in(chars, edit is_heading) else fail :cue_without_value(index + 1)
     values.extend(spans.map(span => Value {
       field: span.field,
       text: Text.from_chars(chars[span.start..span.end]),
@@ -63,7 +67,7 @@ fn opening_of(lines: [Str]) -> Opener? {
 data Span { field: Field, start: Size, end: Size }
 
 // Returns none if a cue has no value.
-fn spans_in(line: [Char]) -> List<Span>? {
+fn spans_in(line: [Char], edit is_heading: Bool) -> List<Span>? {
   words = words_of(line)
   var spans = List<Span>(), done = 0
 
@@ -72,7 +76,7 @@ fn spans_in(line: [Char]) -> List<Span>? {
   while done < words.size {
     clause = words[done..done + clause_size(words[done..])]
     done += clause.size
-    part = part_of(clause.map(word => word.capitals)) else {
+    part = part_of(clause.map(word => word.capitals), edit is_heading) else {
       next = :other_information
       continue
     }

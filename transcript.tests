@@ -1,4 +1,4 @@
-import ./mayday { read_transcript }
+import ./mayday { Report, Station, check, read_transcript }
 
 fn placed(text: Str) -> List<Text> {
   read_transcript(text).values.map(value => {
@@ -173,4 +173,110 @@ test "only who's calling is left out when it's repeated, and only within its fie
   expect said("Mayday\n{cue} 7\n{cue} 7").size == if is_left_out { 1 } else { 2 }
   expect said("Mayday 7, call sign 7, MMSI 7")
     == ["vessel name: 7", "call sign: 7", "identity number: 7"]
+}
+
+const relay = """
+  Mayday relay, mayday relay, mayday relay
+  All stations, all stations, all stations
+  This is Kittiwake, Kittiwake, Kittiwake, call sign MDEF2, MMSI 235005678
+  Received from Sea Otter, call sign MABC7, MMSI 235001234
+  Position: 50 06.5 N, 005 32.1 W
+  We are sinking, we require immediate assistance
+  Persons on board 4
+  one injured. Over
+  """
+
+fn checked(original: Str, relayed: Str) -> Report {
+  kittiwake = Station { name: "Kittiwake", call_sign: "MDEF2" }
+  check(
+    read_transcript(original).message(),
+    read_transcript(relayed).message(),
+    find_vessel: _ => none,
+    find_station: call_sign => if call_sign == "MDEF2" { kittiwake } else { none },
+  )
+}
+
+test "a relay reads as its station's details, and then the call's values" {
+  expect placed(relay) == [
+    "3:9 station name: Kittiwake",
+    "3:52 station call sign: MDEF2",
+    "4:15 vessel name: Sea Otter",
+    "4:36 call sign: MABC7",
+    "4:48 identity number: 235001234",
+    "5:11 position: 50 06.5 N, 005 32.1 W",
+    "6:8 nature of distress: sinking",
+    "6:28 assistance required: immediate assistance",
+    "7:18 persons on board: 4",
+    "8:1 other information: one injured",
+  ]
+
+  expect checked(call, relay).passes()
+}
+
+test "a relay that's checked against itself has left its station's details unchanged" {
+  found = checked(relay, relay)
+  expect found.failed_fields() == [:station_name, :station_call_sign]
+  expect found.failed_fields().all(field => found.faults(field) == [:unchanged])
+}
+
+test "a slip in a relay's transcript reaches the report" {
+  report = "{checked(call, relay.replace("32.1", "23.1").replace("\none injured. Over", ""))}"
+  lines = report.lines()
+  expect lines[0] == "FAIL: position, other information"
+  expect lines[4].starts_with("  position: ")
+  expect lines[4].ends_with(`(character 16: "2" instead of "3")`)
+  expect lines[8] == `  other information: "one injured" was dropped`
+}
+
+test "a relay that opens with a plain MAYDAY has no heading" {
+  plain = relay.replace("Mayday relay, mayday relay, mayday relay", "Mayday, mayday, mayday")
+  expect placed(plain)[0] == "3:9 vessel name: Kittiwake"
+
+  found = checked(call, plain)
+  expect "{found}".lines()[0]
+    == "FAIL: vessel name, call sign, identity number, station name, station call sign"
+
+  expect found.faults(:station_name) == [:missing]
+  expect found.faults(:station_call_sign) == [:missing]
+}
+
+test "a plain MAYDAY ends the heading" {
+  text = "MAYDAY RELAY. This is Falmouth Coastguard, call sign GKF. MAYDAY. "
+    + "This is \u{c9}lodie, MMSI 227001234, 1 person on board"
+
+  expect placed(text) == [
+    "1:23 station name: Falmouth Coastguard",
+    "1:54 station call sign: GKF",
+    "1:75 vessel name: \u{c9}lodie",
+    "1:88 identity number: 227001234",
+    "1:99 persons on board: 1",
+  ]
+
+  expect said("Mayday relay mayday this is Tern") == ["vessel name: Tern"]
+}
+
+test "so does any cue but THIS IS, CALL SIGN and MMSI, and a heading never starts later" {
+  words = each(opening_cues.map(cue => "{cue.0} 7") + ["this is 7 persons on board", "7", "over"])
+  lasts = words is "this is 7" | "call sign 7" | "mmsi 7" | "7" | "over"
+  expect said("\n. Mayday relay\n{words}\nMayday relay call sign GKF").last()
+    == if lasts { "station call sign: GKF" } else { "call sign: GKF" }
+
+  expect said("Mayday\nMayday relay call sign GKF") == ["call sign: GKF"]
+}
+
+test "only MMSI and nine ASCII digits are skipped as the station's own number" {
+  expect said("Mayday relay{each(" ", ", ")}MMSI{each("", ":")} 235005678. 9")
+    == ["other information: 9"]
+
+  number = each("23500567", "2350056789", "235 005 678", "235005678 9", "+35005678", "2350056٨")
+  expect said("Mayday relay, MMSI {number}") == ["identity number: {number}"]
+  expect read_transcript("Mayday relay, MMSI, 235005678") fails :cue_without_value(1)
+}
+
+test "a vessel that relays its own call isn't left out as a repeat of the station" {
+  own = "Mayday Kittiwake, call sign MDEF2"
+  found = checked(own, "Mayday relay this is Kittiwake, call sign MDEF2, call sign MDEF2\n{own}")
+  expect found.lines[Int(Field.station_call_sign)].relayed == ["MDEF2"]
+  expect found.failed_fields() == [:station_name, :station_call_sign]
+  expect found.failed_fields().all(field => found.faults(field) == [:vessels_own])
 }
