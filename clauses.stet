@@ -1,12 +1,24 @@
 // How a line of a transcript divides into words and clauses.
+import ./reading_rules { are_whole_words, is_in_word }
 
 // `start` and `end` count the line's characters from 0. `mark` is the comma or full stop that ends
 // the word's clause, if it's the last word there.
 pub data Word { start: Size, end: Size, capitals: Text, mark: Char? }
 
 pub fn words_of(line: [Char]) -> List<Word> {
+  claim are_whole_words(result, line)
+
   var words = List<Word>(), start = 0
   for at in 0..line.size {
+    invariant are_whole_words(words, line) and start <= at
+    invariant if is_in_word(line, at) {
+      (every i in start..at { is_in_word(line, i) })
+        and not is_in_word(line, start - 1)
+        and every word in words { word.end < start }
+    }
+
+    invariant every word in words { word.end <= at }
+
     end = at + 1
     if is_gap(line, at) {
       start = end
@@ -21,6 +33,8 @@ pub fn words_of(line: [Char]) -> List<Word> {
 
 // Returns how many of the words are in the first one's clause.
 pub fn clause_size(words: [Word]) -> Size {
+  claim min(1, words.size) <= result <= words.size
+
   last = words.find_where(word => word.mark is not none) else return words.size
   last + 1
 }

@@ -9,6 +9,8 @@ pub data Part { field: Field?, start: Size, end: Size, is_closed: Bool = false }
 // Returns none if the whole clause is skipped. `is_heading` is true for as long as a relay's
 // heading lasts, in which the station speaks for itself.
 pub fn part_of(clause: [Text], edit is_heading: Bool) -> Part? {
+  claim if result is some(part) { part.start <= part.end <= clause.size }
+
   var start = 0, uncued: Field? = none
   while opener_of(clause[start..]) is some(opener) {
     start += opener.size

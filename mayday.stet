@@ -7,6 +7,7 @@ must only panic explicitly
 
 import ./lemmas
 import ./message { values_of }
+import ./reading_rules { are_in_order, is_at_its_place }
 import ./report
 import ./rules {
   are_reordered, filled_in, given, is_about_vessel, is_all_before, is_as_listed, judges_call_sign,
@@ -29,7 +30,16 @@ pub type Refusal = transcript.Refusal
 
 // Reads the logged words of a call or a relay. README.md has the rules, and their limits.
 pub fn read_transcript(text: Str) -> Reading fails Refusal {
-  Reading { values: without_repeats(values_in(text)) }
+  spec lines = text.split('\n').list()
+
+  // A console that marks a value marks just what was logged, and never marks anything twice.
+  claim if succeeds {
+    every value in result.values { is_at_its_place(value, lines) }
+  }
+
+  claim if succeeds { are_in_order(result.values) }
+
+  Reading { values: without_repeats(values_in(text.split('\n').list())) }
 }
 
 // Compares a relay with the original, field by field.

@@ -2,6 +2,7 @@
 import ./clauses { clause_size, words_of }
 import ./cues { Opener, opener_of, part_of }
 import ./message { Entry, Field }
+import ./reading_rules { are_in_order, chars_of, is_at_its_place, stands_at }
 
 // A value, and where it starts in the transcript. Both numbers count from 1, and a character is a
 // Unicode code point.
@@ -28,8 +29,11 @@ pub Refusal is Shown {
   }
 }
 
-pub fn values_in(transcript: Str) -> List<Value> fails Refusal {
-  lines = transcript.split('\n').list()
+pub fn values_in(lines: [Str]) -> List<Value> fails Refusal {
+  claim if succeeds {
+    are_in_order(result) and every value in result { is_at_its_place(value, lines) }
+  }
+
   var is_heading = match opening_of(lines) {
     some(:mayday_relay) => true
     some(:mayday) => false
@@ -38,14 +42,12 @@ pub fn values_in(transcript: Str) -> List<Value> fails Refusal {
 
   var values = List<Value>()
   for index, line in lines {
+    invariant are_in_order(values)
+    invariant every value in values { value.line <= index and is_at_its_place(value, lines) }
+
     chars = line.char_list()
     spans = spans_in(chars, edit is_heading) else fail :cue_without_value(index + 1)
-    values.extend(spans.map(span => Value {
-      field: span.field,
-      text: Text.from_chars(chars[span.start..span.end]),
-      line: index + 1,
-      character: span.start + 1,
-    }))
+    values.extend(values_at(spans, chars, index + 1))
   }
 
   values
@@ -66,14 +68,26 @@ fn opening_of(lines: [Str]) -> Opener? {
 // Which of a line's characters are a value, counted from 0.
 data Span { field: Field, start: Size, end: Size }
 
+// Whether the spans are in order, with none empty, overlapping or past the limit.
+spec fn are_apart(spans: [Span], limit: Int) -> Bool {
+  every j, span in spans {
+    span.start < span.end <= limit and every i in 0..j { spans[i].end <= span.start }
+  }
+}
+
 // Returns none if a cue has no value.
 fn spans_in(line: [Char], edit is_heading: Bool) -> List<Span>? {
+  claim if result is some(found) { are_apart(found, line.size) }
+
   words = words_of(line)
   var spans = List<Span>(), done = 0
 
   // The field that words without a cue would begin, or none if they'd continue the last value.
   var next: Field? = :other_information
   while done < words.size {
+    invariant done <= words.size and (next is not none or spans.size > 0)
+    invariant are_apart(spans, if done == 0 { 0 } else { words[done - 1].end })
+
     clause = words[done..done + clause_size(words[done..])]
     done += clause.size
     part = part_of(clause.map(word => word.capitals), edit is_heading) else {
@@ -99,15 +113,44 @@ fn spans_in(line: [Char], edit is_heading: Bool) -> List<Span>? {
   spans
 }
 
+fn values_at(spans: [Span], chars: [Char], line: Int) -> List<Value> {
+  proved require are_apart(spans, chars.size)
+  claim result.size == spans.size and every i, value in result {
+    value.line == line
+      and value.character == spans[i].start + 1
+      and chars_of(value.text).size == spans[i].end - spans[i].start
+      and stands_at(value.text, chars, value.character)
+  }
+
+  spans.map(span => Value {
+    field: span.field,
+    text: text_of(chars[span.start..span.end]),
+    line,
+    character: span.start + 1,
+  })
+}
+
+fn text_of(chars: [Char]) -> Text {
+  claim chars_of(result) == chars
+
+  Text.from_chars(chars)
+}
+
 // A comma after a name leads to another name.
 fn another_name(field: Field, mark: Char?) -> Field? {
   if field is :vessel_name | :station_name and mark == ',' { field } else { none }
 }
 
 // Calls repeat who's calling, and a relay needn't do so as often.
-pub fn without_repeats(take values: List<Value>) -> List<Value> {
+pub fn without_repeats(values: [Value]) -> List<Value> {
+  claim every value in result { values.has(value) }
+  claim if are_in_order(values) { are_in_order(result) }
+
   var kept = List<Value>(), heard = Set<(Field, Text)>()
-  for value in take values {
+  for at, value in values {
+    invariant every earlier in kept { values[..at].has(earlier) }
+    invariant if are_in_order(values) { are_in_order(kept) }
+
     if tells_who(value.field) {
       if heard.has((value.field, value.text)) { continue }
       heard.add((value.field, value.text))
