@@ -7,6 +7,13 @@ pub data Word { start: Size, end: Size, capitals: Text, mark: Char? }
 
 pub fn words_of(line: [Char]) -> List<Word> {
   claim are_whole_words(result, line)
+  claim every at in 0..line.size {
+    if is_in_word(line, at) {
+      any word in result { word.start <= at < word.end }
+    }
+  }
+
+  claim every word in result { is_in_capitals(word, line) }
 
   var words = List<Word>(), start = 0
   for at in 0..line.size {
@@ -17,7 +24,12 @@ pub fn words_of(line: [Char]) -> List<Word> {
         and every word in words { word.end < start }
     }
 
-    invariant every word in words { word.end <= at }
+    invariant every word in words { word.end <= at and is_in_capitals(word, line) }
+    invariant every i in 0..at {
+      if is_in_word(line, i) {
+        (i >= start and is_in_word(line, at)) or any word in words { word.start <= i < word.end }
+      }
+    }
 
     end = at + 1
     if is_gap(line, at) {
@@ -29,6 +41,11 @@ pub fn words_of(line: [Char]) -> List<Word> {
   }
 
   words
+}
+
+spec fn is_in_capitals(word: Word, line: [Char]) -> Bool {
+  word.start <= word.end <= line.size
+    and word.capitals == Text.from_chars(line[word.start..word.end]).upper_ascii()
 }
 
 // Returns how many of the words are in the first one's clause.

@@ -1,5 +1,7 @@
 // What the set phrases in a clause say about the rest of its words, which are given in capitals.
 import ./message { Field }
+import ./reading_lemmas { phrase_has_its_words }
+import ./reading_rules { is_in_set_phrase, is_set_phrase }
 
 // A clause's words in `start..end`, which are neither skipped nor a cue. There are none if a cue
 // has no value. `field` is none if it depends on what came before, and `is_closed` says that the
@@ -10,19 +12,28 @@ pub data Part { field: Field?, start: Size, end: Size, is_closed: Bool = false }
 // heading lasts, in which the station speaks for itself.
 pub fn part_of(clause: [Text], edit is_heading: Bool) -> Part? {
   claim if result is some(part) { part.start <= part.end <= clause.size }
+  claim every at in 0..clause.size {
+    (result is some(part) and part.start <= at < part.end) or is_in_set_phrase(clause, at)
+  }
 
   var start = 0, uncued: Field? = none
   while opener_of(clause[start..]) is some(opener) {
+    invariant start <= clause.size and every at in 0..start { is_in_set_phrase(clause, at) }
+
+    proof phrase_has_its_words(clause, start, start + opener.size)
     start += opener.size
     uncued = opener.introduces
     if opener == :mayday { is_heading = false }
   }
 
   rest = clause[start..]
+  proof phrase_has_its_words(clause, start, clause.size)
   if rest is [] | ["OVER"] { return none }
   if is_heading and rest is ["MMSI" | "MMSI:", number] and is_nine_digits(number) { return none }
 
   cue = cue_of(rest) else return Part { field: uncued, start, end: clause.size }
+  proof phrase_has_its_words(clause, start, start + cue.before)
+  proof phrase_has_its_words(clause, clause.size - cue.after, clause.size)
   if cue.in_heading is none { is_heading = false }
   Part {
     field: if is_heading { cue.in_heading } else { cue.field },
@@ -43,6 +54,10 @@ pub table Opener | size: Size | introduces: Field {
 }
 
 pub fn opener_of(words: [Text]) -> Opener? {
+  claim if result is some(opener) {
+    opener.size <= words.size and is_set_phrase(words[..opener.size])
+  }
+
   match words {
     ["MAYDAY", "RELAY", ..] => :mayday_relay
     ["MAYDAY", ..] => :mayday
@@ -56,6 +71,12 @@ pub fn opener_of(words: [Text]) -> Opener? {
 data Cue { field: Field, in_heading: Field? = none, before: Size = 0, after: Size = 0 }
 
 fn cue_of(words: [Text]) -> Cue? {
+  claim if result is some(cue) {
+    cue.before + cue.after <= words.size
+      and (cue.before == 0 or is_set_phrase(words[..cue.before]))
+      and (cue.after == 0 or is_set_phrase(words[words.size - cue.after..]))
+  }
+
   match words {
     [.., "PERSONS" | "PERSON", "ON", "BOARD"] => Cue { field: :persons_on_board, after: 3 }
     ["PERSONS", "ON", "BOARD" | "BOARD:", ..] => Cue { field: :persons_on_board, before: 3 }

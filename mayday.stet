@@ -5,9 +5,10 @@ pub module
 must be proved
 must only panic explicitly
 
+import ./clauses { words_of }
 import ./lemmas
 import ./message { values_of }
-import ./reading_rules { are_in_order, is_at_its_place }
+import ./reading_rules { are_in_order, is_at_its_place, loses_no_word }
 import ./report
 import ./rules {
   are_reordered, filled_in, given, is_about_vessel, is_all_before, is_as_listed, judges_call_sign,
@@ -38,6 +39,13 @@ pub fn read_transcript(text: Str) -> Reading fails Refusal {
   }
 
   claim if succeeds { are_in_order(result.values) }
+
+  // The slip that the check is looking for is never tidied away before it gets there.
+  claim if succeeds {
+    every index, line in lines {
+      loses_no_word(result.values, lines, index + 1, words_of(line.char_list()))
+    }
+  }
 
   Reading { values: without_repeats(values_in(text.split('\n').list())) }
 }

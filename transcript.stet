@@ -1,8 +1,12 @@
 // Reads a message from the words that were logged, leaving each value just as it was written.
-import ./clauses { clause_size, words_of }
+import ./clauses { Word, clause_size, words_of }
 import ./cues { Opener, opener_of, part_of }
 import ./message { Entry, Field }
-import ./reading_rules { are_in_order, chars_of, is_at_its_place, stands_at }
+import ./reading_lemmas { phrases_stay_whole }
+import ./reading_rules {
+  are_in_order, capitals_of, chars_of, is_at_its_place, is_in_set_phrase, is_repeat, keeps_words,
+  stands_at,
+}
 
 // A value, and where it starts in the transcript. Both numbers count from 1, and a character is a
 // Unicode code point.
@@ -12,7 +16,13 @@ pub data Value { field: Field, text: Text, line: Int, character: Int }
 pub data Reading { values: List<Value> }
 
 // Returns the values as a message to check.
-pub fn Reading.message(self) -> List<Entry> { @values.map(value => Entry(value.field, value.text)) }
+pub fn Reading.message(self) -> List<Entry> {
+  claim result.size == @values.size and every at, entry in result {
+    entry.field == @values[at].field and entry.value == @values[at].text
+  }
+
+  @values.map(value => Entry(value.field, value.text))
+}
 
 pub type Refusal =
   // The transcript's first word isn't MAYDAY, or it has no words.
@@ -34,6 +44,10 @@ pub fn values_in(lines: [Str]) -> List<Value> fails Refusal {
     are_in_order(result) and every value in result { is_at_its_place(value, lines) }
   }
 
+  claim if succeeds {
+    every index, line in lines { keeps_words(result, index + 1, words_of(line.char_list())) }
+  }
+
   var is_heading = match opening_of(lines) {
     some(:mayday_relay) => true
     some(:mayday) => false
@@ -43,6 +57,7 @@ pub fn values_in(lines: [Str]) -> List<Value> fails Refusal {
   var values = List<Value>()
   for index, line in lines {
     invariant are_in_order(values)
+    invariant every i in 0..index { keeps_words(values, i + 1, words_of(lines[i].char_list())) }
     invariant every value in values { value.line <= index and is_at_its_place(value, lines) }
 
     chars = line.char_list()
@@ -75,9 +90,19 @@ spec fn are_apart(spans: [Span], limit: Int) -> Bool {
   }
 }
 
+// Whether each of the first words is part of a set phrase or of one of the spans.
+spec fn keep_first_words(spans: [Span], words: [Word], count: Int) -> Bool {
+  every at, word in words {
+    at >= count
+      or is_in_set_phrase(capitals_of(words), at)
+      or any span in spans { span.start <= word.start and word.end <= span.end }
+  }
+}
+
 // Returns none if a cue has no value.
 fn spans_in(line: [Char], edit is_heading: Bool) -> List<Span>? {
   claim if result is some(found) { are_apart(found, line.size) }
+  claim if result is some(found) { keep_first_words(found, words_of(line), words_of(line).size) }
 
   words = words_of(line)
   var spans = List<Span>(), done = 0
@@ -86,9 +111,12 @@ fn spans_in(line: [Char], edit is_heading: Bool) -> List<Span>? {
   var next: Field? = :other_information
   while done < words.size {
     invariant done <= words.size and (next is not none or spans.size > 0)
+    invariant keep_first_words(spans, words, done)
     invariant are_apart(spans, if done == 0 { 0 } else { words[done - 1].end })
 
     clause = words[done..done + clause_size(words[done..])]
+    proof phrases_stay_whole(capitals_of(words), done, done + clause.size)
+    prove capitals_of(words)[done..done + clause.size] == clause.map(word => word.capitals)
     done += clause.size
     part = part_of(clause.map(word => word.capitals), edit is_heading) else {
       next = :other_information
@@ -145,11 +173,21 @@ fn another_name(field: Field, mark: Char?) -> Field? {
 pub fn without_repeats(values: [Value]) -> List<Value> {
   claim every value in result { values.has(value) }
   claim if are_in_order(values) { are_in_order(result) }
+  claim if are_in_order(values) {
+    every value in values { result.has(value) or is_repeat(value, result) }
+  }
 
   var kept = List<Value>(), heard = Set<(Field, Text)>()
   for at, value in values {
     invariant every earlier in kept { values[..at].has(earlier) }
     invariant if are_in_order(values) { are_in_order(kept) }
+    invariant every key in heard {
+      any earlier in kept { (earlier.field, earlier.text) == key }
+    }
+
+    invariant if are_in_order(values) {
+      every earlier in values[..at] { kept.has(earlier) or is_repeat(earlier, kept) }
+    }
 
     if tells_who(value.field) {
       if heard.has((value.field, value.text)) { continue }
