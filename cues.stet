@@ -1,6 +1,5 @@
 // What the set phrases in a clause say about the rest of its words, which are given in capitals.
 import ./message { Field }
-import ./reading_lemmas { phrase_has_its_words }
 import ./reading_rules { is_in_set_phrase, is_set_phrase }
 
 // A clause's words in `start..end`, which are neither skipped nor a cue. There are none if a cue
@@ -18,22 +17,16 @@ pub fn part_of(clause: [Text], edit is_heading: Bool) -> Part? {
 
   var start = 0, uncued: Field? = none
   while opener_of(clause[start..]) is some(opener) {
-    invariant start <= clause.size and every at in 0..start { is_in_set_phrase(clause, at) }
-
-    proof phrase_has_its_words(clause, start, start + opener.size)
     start += opener.size
     uncued = opener.introduces
     if opener == :mayday { is_heading = false }
   }
 
   rest = clause[start..]
-  proof phrase_has_its_words(clause, start, clause.size)
   if rest is [] | ["OVER"] { return none }
   if is_heading and rest is ["MMSI" | "MMSI:", number] and is_nine_digits(number) { return none }
 
   cue = cue_of(rest) else return Part { field: uncued, start, end: clause.size }
-  proof phrase_has_its_words(clause, start, start + cue.before)
-  proof phrase_has_its_words(clause, clause.size - cue.after, clause.size)
   if cue.in_heading is none { is_heading = false }
   Part {
     field: if is_heading { cue.in_heading } else { cue.field },

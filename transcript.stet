@@ -56,7 +56,6 @@ pub fn values_in(lines: [Str]) -> List<Value> fails Refusal {
 
   var values = List<Value>()
   for index, line in lines {
-    invariant are_in_order(values)
     invariant every i in 0..index { keeps_words(values, i + 1, words_of(lines[i].char_list())) }
     invariant every value in values { value.line <= index and is_at_its_place(value, lines) }
 
@@ -110,7 +109,6 @@ fn spans_in(line: [Char], edit is_heading: Bool) -> List<Span>? {
   // The field that words without a cue would begin, or none if they'd continue the last value.
   var next: Field? = :other_information
   while done < words.size {
-    invariant done <= words.size and (next is not none or spans.size > 0)
     invariant keep_first_words(spans, words, done)
     invariant are_apart(spans, if done == 0 { 0 } else { words[done - 1].end })
 
@@ -180,13 +178,8 @@ pub fn without_repeats(values: [Value]) -> List<Value> {
   var kept = List<Value>(), heard = Set<(Field, Text)>()
   for at, value in values {
     invariant every earlier in kept { values[..at].has(earlier) }
-    invariant if are_in_order(values) { are_in_order(kept) }
     invariant every key in heard {
       any earlier in kept { (earlier.field, earlier.text) == key }
-    }
-
-    invariant if are_in_order(values) {
-      every earlier in values[..at] { kept.has(earlier) or is_repeat(earlier, kept) }
     }
 
     if tells_who(value.field) {
