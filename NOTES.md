@@ -2,6 +2,7 @@
 
 ## Open questions
 - If a line of a transcript ends with a name and a comma, and the next opens with words that fit no row, both exceptions to continuing a value apply. Are the words another name? For now they're other information, as at the start of any line.
+- In "Mayday Tern. Taking water, call sign MABC7, MABC7" the name and the call sign both run on, so a station "Tern", "MABC7" can relay that call and pass. Should rule 4 reach into such values? For now it goes by the values as they're read, since the reader isn't to guess.
 
 ## Rules that must always hold
 1. A relay never passes if the vessel's name, call sign, identity number, position or persons on board differs from the original by even one character, and the report names the field.
@@ -32,14 +33,6 @@
 - The Greek iota subscript (U+0345) is an accent, but in capitals it's the letter Ι. So a name sounds the same with all its subscripts dropped, or with all of them written as letters, though not with some of each. Neither "ΘΡΑΚΗ" nor "ΘΡΑΙΚΗ" can relay for "Θρᾴκη", but they can for each other.
 
 ### Transcripts
-- Lines and characters are counted from 1, and characters are code points. A line ends at a line feed, and any other white space is a space.
-- A clause ends at the line's end, or at a comma or full stop before a space or the line's end. The mark isn't part of it.
-- MAYDAY RELAY, plain MAYDAY and ALL STATIONS are skipped as often as they open a clause, and then OVER if it's all that's left.
-- The first of these rows that fits the remaining words gives their field: a closing PERSONS ON BOARD or PERSON ON BOARD; an opening PERSONS ON BOARD, THIS IS, RECEIVED FROM, CALL SIGN, MMSI, POSITION, MY POSITION IS, I AM, WE ARE, I REQUIRE or WE REQUIRE, which may end in a colon; or a plain MAYDAY just before them in their clause.
-- Words that fit no row continue the line's previous value. After a name and a comma they're another name. They begin other information if they open the line, or directly follow skipped words or a closing cue.
-- A transcript that opens with MAYDAY RELAY has a heading, until a plain MAYDAY or a cue other than THIS IS, CALL SIGN and MMSI. There the first two give the station's details, and MMSI with just nine ASCII digits is skipped.
-- A name, call sign or identity number that's exactly an earlier value of its field is left out. Every other repeat is kept.
-- A transcript is refused if its first word isn't MAYDAY, and otherwise at the first line where a cue has no value in its clause.
 - Only spaces and the marks that end clauses part words. So "MAYDAY!" and "MAYDAY:" aren't MAYDAY, "Position:50" has no cue, and in "Position : 50" the colon is part of the value.
 - A clause with no words is ignored along with its mark. So "This is Tern, . Puffin" gives two names, and "This is Tern. , Puffin" gives one.
 - Skipped words come between a name and what follows, so in "This is Tern, all stations, Puffin" the last word is other information. So is a word just after the station's own number.

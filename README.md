@@ -1,5 +1,5 @@
 # mayday
-A Stet package that checks a relayed distress message against the original. What the vessel said has to come through character for character and in order, and the relaying station has to put in its own name and call sign. You supply the two messages, and lookups into your vessel register and station list.
+A Stet package that checks a relayed distress message against the original. What the vessel said has to come through character for character and in order, and the relaying station has to put in its own name and call sign. You supply the two messages, as fields or as transcripts, and lookups into your vessel register and station list.
 
 Add it to your project with `stet add PATH/TO/THIS/FOLDER rescue/mayday`. Then:
 
@@ -53,13 +53,110 @@ FAIL: position, persons on board
 demo/main.stet is a longer example, in which a ship relays the call.
 
 ## Messages and lookups
-A message is a list of entries, in the order that they were spoken. The package doesn't parse transcripts.
+A message is a list of entries, in the order that they were spoken. You can list them yourself, or read them from a transcript.
 - **The vessel's fields** are `vessel_name`, `call_sign`, `identity_number`, `position`, `nature_of_distress`, `assistance_required`, `persons_on_board` and `other_information`.
 - **The sender's details** are `station_name` and `station_call_sign`. A relay needs both. The original may have them, as it does if it's a relay itself.
 
 `find_vessel` gets the original's identity number, and `find_station` gets the relay's station call sign. Neither is ever given a blank. Each returns none if there's no such entry. Have `find_station` cover ships too, if they may relay. If a lookup fails, `check` fails with the same failure and gives no verdict.
 
 The vessel is looked up only by its identity number. Without one, the check knows the vessel only by what it said. So if it gave just its call sign, another ship with its name can relay the call and pass.
+
+## Transcripts
+`read_transcript` reads the words that were logged for a call or a relay. This is demo/transcripts.stet:
+
+```stet
+import rescue/mayday { Station }
+
+const logged_call = """
+  Mayday, mayday, mayday
+  This is Sea Otter, Sea Otter, Sea Otter, call sign MABC7
+  My position is 50 06.5 N, 005 32.1 W. We are sinking.
+  4 persons on board, one injured. Over.
+  """
+
+const logged_relay = """
+  Mayday relay, all stations, this is Kittiwake, call sign MDEF2
+  Received from Sea Otter, call sign MABC7
+  Position: 50 06.5 N, 005 23.1 W
+  We are sinking, persons on board 4. Over
+  """
+
+fn main() {
+  stations = Map.of_pairs([("MDEF2", Station { name: "Kittiwake", call_sign: "MDEF2" })])
+  call = mayday.read_transcript(logged_call)
+  relay = mayday.read_transcript(logged_relay)
+  report = mayday.check(
+    call.message(),
+    relay.message(),
+    find_vessel: _ => none,
+    find_station: call_sign => stations.get(call_sign),
+  )
+
+  Console.print("{report}")
+  for value in relay.values {
+    if not report.faults(value.field).is_empty() {
+      Console.print("Look at line {value.line}, character {value.character} of the relay.")
+    }
+  }
+}
+```
+```
+FAIL: position, other information
+  vessel name: ok, "Sea Otter"
+  call sign: ok, "MABC7"
+  identity number: not given
+  position: "50 06.5 N, 005 32.1 W" was altered to "50 06.5 N, 005 23.1 W" (character 16: "2" instead of "3")
+  nature of distress: ok, "sinking"
+  assistance required: not given
+  persons on board: ok, "4"
+  other information: "one injured" was dropped
+  station name: ok, "Kittiwake"
+  station call sign: ok, "MDEF2"
+Look at line 3, character 11 of the relay.
+```
+Each of a reading's `values` has its `field`, its `text`, and the `line` and `character` where it starts. Both count from 1, and characters are code points. `message()` gives the values as entries to check.
+
+A transcript is refused with `:not_mayday` if its first word isn't MAYDAY. Otherwise it's refused with `:cue_without_value(line)` if a cue has no value in its clause, for the first such line. Catch those to tell the operator.
+
+### How it's read
+A line ends at a line feed, and any other white space is a space. A clause ends at the line's end, or at a comma or full stop that's followed by a space or the line's end. That mark isn't part of it. The phrases in capitals match whole words, in any ASCII case and spacing.
+
+MAYDAY RELAY, plain MAYDAY and ALL STATIONS are skipped as often as they open a clause, and then OVER if it's all that's left. The first row that fits the remaining words gives their field:
+
+| The words | Field |
+|-|-|
+| end with PERSONS ON BOARD or PERSON ON BOARD | persons on board |
+| begin with PERSONS ON BOARD | persons on board |
+| begin with THIS IS or RECEIVED FROM | vessel name |
+| begin with CALL SIGN | call sign |
+| begin with MMSI | identity number |
+| begin with POSITION or MY POSITION IS | position |
+| begin with I AM or WE ARE | nature of distress |
+| begin with I REQUIRE or WE REQUIRE | assistance required |
+| directly follow a plain MAYDAY in their clause | vessel name |
+
+A cue that begins the words may end in a colon. The value is the words without their cue, just as written, with no outer spaces.
+- **Words that fit no row** continue the line's previous value, along with whatever stands between. But after a vessel's or station's name and a comma, they're another name. And they begin other information if they open the line, or directly follow skipped words or a clause of the first row.
+- **A relay's heading.** If a transcript opens with MAYDAY RELAY, its heading lasts until a plain MAYDAY, or a cue other than THIS IS, CALL SIGN and MMSI. There, THIS IS and CALL SIGN give the station's name and call sign. MMSI and just nine ASCII digits is the station's own number, and is skipped.
+- **Repeats.** A name, call sign or identity number that's exactly an earlier value of its field is left out. Every other repeat is kept.
+
+### Logging a call so that it reads well
+- Start with MAYDAY or MAYDAY RELAY, with no time, channel or speaker before it, and no "!" or ":" after it.
+- Start each field with its cue, in a new clause or on a new line. Put a space after each comma, full stop and colon.
+- Keep a value on one line, and in the same clause as its cue: `Position 50 06 N`, not `Position, 50 06 N`.
+- Put commas between a name's repeats. Give a call sign or a number its cue each time.
+- Put other information on a line of its own, and make OVER a clause of its own.
+- In a relay, give the station's details first. Then bring in the vessel with RECEIVED FROM or a plain MAYDAY.
+- Spell and punctuate values the same way in both transcripts, since they're compared character for character.
+
+### Limits
+These rules can't fit every call, and the reader doesn't guess further. So show the operator what was read.
+- **Only the cues above are known.** "Callsign MABC7" and "Our position is 50 N" have none. A cue is taken at its word, so "We are 2 miles off" is the nature of distress.
+- **Words with no cue join what came before.** `Mayday Tern. Taking water` gives the name "Tern. Taking water", and with a comma it gives two names. `Tern Tern Tern` is one name, and `call sign MABC7, MABC7` is one call sign. The check then knows the vessel by the wrong words, so the vessel could pass as its own relay, unless the register finds it by its identity number.
+- **A name that starts like a cue is read as one,** except just after THIS IS or RECEIVED FROM. `Mayday I Am Legend` gives the nature of distress "Legend".
+- **A heading takes every THIS IS and CALL SIGN for the station's,** and every MMSI of nine digits too, even if it's the vessel's. The station's number is never checked. If it's written with spaces, it's read as the vessel's.
+- **What's outside the values isn't compared.** "I am sinking" may be relayed as "We are sinking", and a name may be repeated more or less often. A full stop at a value's end is lost, as in "Tern Jr.".
+- **Nothing is tidied.** "four" isn't "4", and a byte order mark before MAYDAY gets the transcript refused. One transcript is one message, so split a log of several calls first.
 
 ## The report
 `passes()` is true if no field has a fault. `failed_fields()` lists the fields that have one, `faults(field)` says what's wrong with a field, and `lines` has each field's original values, relayed values and faults. A printed report spells out control and invisible characters, as in `\u{00a0}`.
@@ -111,6 +208,11 @@ A blank is never looked up. If the registers fail for some keys, `check` fails e
 - A line quotes every original value of a field that was dropped or altered. It quotes every relayed value too, unless the field's only faults are `dropped`, `missing` or `reordered`.
 - For an `altered` or `differs_from_register` fault, a difference is found exactly when some pair of values differs, and the line has the words for it. It's in the first such pair, whose values agree before that character and differ at it. Putting it into words is only tested.
 
+**Reading a transcript** (mayday.stet, transcript.stet, clauses.stet). These hold for any transcript that isn't refused.
+- Each value is exactly the transcript's text at the place given, and isn't empty. Values come in order without overlapping.
+- No word is lost. Every character but the spaces and the marks that end clauses is in a word. Each word is inside a value, inside a whole cue or skipped phrase (counting MMSI with nine digits), or inside a later copy of a name, call sign or identity number that was kept. That such words are only left out where the rules say is only tested.
+- `message()` has just the values' fields and texts, in order.
+
 The proofs are about calls that return, so they don't cover running out of memory. They take Stet's word for what's blank, and which names sound alike (names.stet) is only tested.
 
 ## What's only tested
@@ -122,4 +224,6 @@ The proofs are about calls that return, so they don't cover running out of memor
 - The words of a printed line, the fields' labels, and the order of the values that it quotes.
 - That a quoted value reads back whole, and that control and invisible characters are spelled out.
 - The words that point to a difference, including their numbers and where they stand in the line, and that the two sides never print alike. Every character is printed and read back.
+- Which field a transcript's words go to, where each value starts and ends, that repeats are left out, and when a transcript is refused. The reader is compared with a slow model of the rules (tests/reading_model.tests), on drawn transcripts and on every run of three from a list of phrases.
+- That transcripts of several megabytes are read (test/large_transcript.stet). Five take about a second together, but the test doesn't time them.
 - That two messages of half a million entries are checked and printed (test/large.stet). It takes about two seconds, but the test doesn't time it.

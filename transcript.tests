@@ -280,3 +280,18 @@ test "a vessel that relays its own call isn't left out as a repeat of the statio
   expect found.failed_fields() == [:station_name, :station_call_sign]
   expect found.failed_fields().all(field => found.faults(field) == [:vessels_own])
 }
+
+test "the limits that README.md gives are real" {
+  expect said("Mayday Tern. Taking water") == ["vessel name: Tern. Taking water"]
+  expect said("Mayday Tern Tern Tern") == ["vessel name: Tern Tern Tern"]
+  expect said("Mayday Tern, taking water") == ["vessel name: Tern", "vessel name: taking water"]
+  expect said("Mayday, we are 2 miles off") == ["nature of distress: 2 miles off"]
+  expect said("Mayday, we are sinking over") == ["nature of distress: sinking over"]
+  expect said("Mayday I Am Legend") == ["nature of distress: Legend"]
+  expect said("Mayday, this is I Am Legend") == ["vessel name: I Am Legend"]
+  expect said("Mayday relay, this is Tern, Tern") == ["station name: Tern"]
+
+  // A name or a call sign that has run on into other words no longer gives the vessel away.
+  own = "Mayday Kittiwake. Taking water, call sign MDEF2, MDEF2"
+  expect checked(own, "Mayday relay this is Kittiwake, call sign MDEF2\n{own}").passes()
+}
