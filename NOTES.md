@@ -1,14 +1,14 @@
 # Notes
 
 ## Open questions
-- If a line of a transcript ends with a name and a comma, and the next opens with words that fit no row, both exceptions to continuing a value apply. Are the words another name? For now they're other information, as at the start of any line.
-- In "Mayday Tern. Taking water, call sign MABC7, MABC7" the name and the call sign both run on, so a station "Tern", "MABC7" can relay that call and pass. Should rule 4 reach into such values? For now it goes by the values as they're read, since the reader isn't to guess.
+- Should a spelled call sign count as the vessel's own, or as left unchanged? Taken alone, the rules for spelling would let "Mike Alfa Bravo Charlie Seven" relay for "MABC7". For now rule 4 outranks them, whichever message does the spelling.
+- May the station list be asked about a call sign in the original? "India Juliet" there could be the station "IJ", which rule 4 refuses, or another that's listed as words, for which rule 5 lets "IJ" relay. For now the list is asked, but only about a call sign that spells the relaying station's.
 
 ## Rules that must always hold
-1. A relay never passes if the vessel's name, call sign, identity number, position or persons on board differs from the original by even one character, and the report names the field.
+1. A relay never passes if the vessel's name, call sign, identity number, position or persons on board differs from the original by even one character, even if it's only spelled out, and the report names the field.
 2. Whatever was dropped, added, altered or reordered is reported. Another slip never hides that two fields were swapped outright.
-3. A relay never passes unless it gives the relaying station's name and call sign, just as the register has them.
-4. A relay never passes if the station's name or call sign is the distressed vessel's own, or was left as it was in the original, even if it differs in case, spaces, punctuation or accents. The owner accepts the limit on iota subscripts below.
+3. A relay never passes unless it gives the relaying station's name and call sign. The name has to be just as the register has it. An entry confirms a call sign only if that's exactly the entry's, or spells exactly the entry's.
+4. A relay never passes if the station's name or call sign is the distressed vessel's own, or was left as it was in the original, even if it differs in case, spaces, punctuation or accents, or one message spells the call sign out. The owner accepts the limits below on iota subscripts and on values that run on.
 5. A faithful relay from a registered station that's distinct from the vessel and the original's sender passes.
 6. Every report has one line for each field, with every value that each message gave for it.
 7. A lookup can't change a record or a message.
@@ -32,7 +32,16 @@
 - So that Turkish capitals don't count either, i, ı, I and İ all sound the same. A station "Kir" can't relay for a vessel "Kır".
 - The Greek iota subscript (U+0345) is an accent, but in capitals it's the letter Ι. So a name sounds the same with all its subscripts dropped, or with all of them written as letters, though not with some of each. Neither "ΘΡΑΚΗ" nor "ΘΡΑΙΚΗ" can relay for "Θρᾴκη", but they can for each other.
 
+### Spelled call signs
+- The white space in a spelling is what Unicode calls white space, as in a transcript. A zero-width space isn't.
+- The station is looked up by its call sign as logged. Only if that finds nothing, and the call sign is spelled, is what it spells looked up.
+- A line points to the first station call sign that doesn't match the entry, unless that one is spelled. Names are never read as spelled.
+- Nor is a call sign in either register. An entry "India Juliet" confirms neither "IJ" nor "India Juliett", and that station can relay for a vessel "IJ".
+- A spelling in the relay only counts as the vessel's or the last sender's call sign if it spells the entry's, or sounds like theirs as it's logged. Any other fails just for not matching an entry.
+
 ### Transcripts
+- Words with no cue that open a line are other information, even if the line before ends with a name and a comma.
+- A value that runs on is taken whole. In "Mayday Tern. Taking water, call sign MABC7, MABC7" the name and the call sign both do, so a station "Tern", "MABC7" can relay that call and pass.
 - Only spaces and the marks that end clauses part words. So "MAYDAY!" and "MAYDAY:" aren't MAYDAY, "Position:50" has no cue, and in "Position : 50" the colon is part of the value.
 - A clause with no words is ignored along with its mark. So "This is Tern, . Puffin" gives two names, and "This is Tern. , Puffin" gives one.
 - Skipped words come between a name and what follows, so in "This is Tern, all stations, Puffin" the last word is other information. So is a word just after the station's own number.
