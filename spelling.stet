@@ -1,0 +1,53 @@
+// Call signs that are spelled out in the radio alphabet, as in "Golf Kilo Foxtrot".
+import unicode
+
+// Returns the call sign that some words spell, or none unless they're two or more of the alphabet's
+// and nothing else.
+pub fn spelled_by(logged: Str) -> Text? {
+  words = unicode.words(logged)
+  if words.size < 2 { return none }
+
+  var call_sign = ""
+  for word in words { call_sign.push_char(try symbol_of(word.upper_ascii())) }
+  call_sign
+}
+
+table symbol_of(word: Str) -> Char? {
+  "ALFA" or "ALPHA"        => 'A'
+  "BRAVO"                  => 'B'
+  "CHARLIE"                => 'C'
+  "DELTA"                  => 'D'
+  "ECHO"                   => 'E'
+  "FOXTROT"                => 'F'
+  "GOLF"                   => 'G'
+  "HOTEL"                  => 'H'
+  "INDIA"                  => 'I'
+  "JULIETT" or "JULIET"    => 'J'
+  "KILO"                   => 'K'
+  "LIMA"                   => 'L'
+  "MIKE"                   => 'M'
+  "NOVEMBER"               => 'N'
+  "OSCAR"                  => 'O'
+  "PAPA"                   => 'P'
+  "QUEBEC"                 => 'Q'
+  "ROMEO"                  => 'R'
+  "SIERRA"                 => 'S'
+  "TANGO"                  => 'T'
+  "UNIFORM"                => 'U'
+  "VICTOR"                 => 'V'
+  "WHISKEY"                => 'W'
+  "X-RAY" or "XRAY"        => 'X'
+  "YANKEE"                 => 'Y'
+  "ZULU"                   => 'Z'
+  "0" or "ZERO"            => '0'
+  "1" or "ONE"             => '1'
+  "2" or "TWO"             => '2'
+  "3" or "THREE"           => '3'
+  "4" or "FOUR"            => '4'
+  "5" or "FIVE"            => '5'
+  "6" or "SIX"             => '6'
+  "7" or "SEVEN"           => '7'
+  "8" or "EIGHT"           => '8'
+  "9" or "NINE" or "NINER" => '9'
+  else                     => none
+}
