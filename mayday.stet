@@ -12,8 +12,9 @@ import ./reading_rules { are_in_order, is_at_its_place, loses_no_word }
 import ./report
 import ./rules {
   are_reordered, filled_in, given, is_about_vessel, is_all_before, is_as_listed, judges_call_sign,
-  judges_name, judges_wording, overlaps, vessel_part,
+  judges_name, judges_wording, overlaps, spelled_in_relay, vessel_part,
 }
+import ./spelling { spelled_by }
 import ./station
 import ./transcript { values_in, without_repeats }
 import ./verbatim
@@ -53,8 +54,10 @@ pub fn read_transcript(text: Str) -> Reading fails Refusal {
 // Compares a relay with the original, field by field.
 //
 // `find_vessel` is given the distressed vessel's identity number, and `find_station` the relaying
-// station's call sign, but never a blank. Each returns none if it has no such entry. If one fails,
-// the call fails in the same way, since a register that's down says nothing about the relay.
+// station's call sign, but never a blank. Each returns none if it has no such entry. A call sign
+// that's spelled, and isn't listed as it was logged, is then looked up by what it spells. If a
+// lookup fails, the call fails in the same way, since a register that's down says nothing about the
+// relay.
 pub fn check<E>(
   original: [Entry],
   relay: [Entry],
@@ -72,8 +75,22 @@ pub fn check<E>(
 
   vessels = keys_of(original, :identity_number).filter_map(number => find_vessel(number))
   call_signs = keys_of(relay, :station_call_sign)
-  listed = if call_signs.first() is some(call_sign) { find_station(call_sign) } else { none }
-  compare(original, relay, Records { vessels, listed })
+  listed = if call_signs.first() is some(logged) { look_up(logged, find_station) } else { none }
+  compare(original, relay, Records { vessels, listed, aliases: aliases_in_relay(relay, listed) })
+}
+
+// The words come first, since some stations are listed as words.
+fn look_up<E>(logged: Str, find_station: readonly fn(Str) -> Station? fails E) -> Station? fails E {
+  find_station(logged) else find_station(try spelled_by(logged))
+}
+
+// Spelling a call sign mustn't disguise it, so it's also compared as its entry has it.
+fn aliases_in_relay(relay: [Entry], listed: Station?) -> List<Text> {
+  claim result == spelled_in_relay(relay, listed)
+
+  call_sign = listed?.call_sign else return []
+  is_spelled = values_of(relay, :station_call_sign).any(value => spelled_by(value) == call_sign)
+  if is_spelled { [call_sign] } else { [] }
 }
 
 // The values of a field that can be looked up. A blank could find any boat that has no number, or
@@ -84,8 +101,9 @@ fn keys_of(entries: [Entry], field: Field) -> List<Text> {
   values_of(entries, field).filter(value => not value.is_blank())
 }
 
-// What the lookups found for the distressed vessel and for the relaying station.
-type Records { vessels: List<Vessel>, listed: Station? }
+// What the lookups found for the distressed vessel and for the relaying station. `aliases` are
+// other ways to write the station's call sign.
+type Records { vessels: List<Vessel>, listed: Station?, aliases: List<Text> }
 
 fn compare(original: [Entry], relay: [Entry], records: Records) -> Report {
   claim judges_vessel_fields(result, original, relay)
@@ -107,6 +125,7 @@ fn compare(original: [Entry], relay: [Entry], records: Records) -> Report {
     relay,
     records.vessels,
     records.listed,
+    records.aliases,
   )
 
   proof lemmas.comparisons_agree(original, relay)
@@ -130,18 +149,22 @@ fn faults_of(original: [Entry], relay: [Entry], records: Records, field: Field) 
   }
 
   claim if field == :station_call_sign {
-    judges_call_sign(result, original, relay, records.vessels, records.listed)
+    judges_call_sign(result, original, relay, records.vessels, records.listed, records.aliases)
   }
 
   match field {
     :station_name => station.faults(
+      field,
       given: values_of(relay, field),
+      aliases: [],
       listed: records.listed?.name,
       vessels_own: values_of(original, :vessel_name) + records.vessels.map(own => own.name),
       previous: values_of(original, field),
     )
     :station_call_sign => station.faults(
+      field,
       given: values_of(relay, field),
+      aliases: records.aliases,
       listed: records.listed?.call_sign,
       vessels_own: values_of(original, :call_sign) + records.vessels.map(own => own.call_sign),
       previous: values_of(original, field),
@@ -185,7 +208,7 @@ spec fn keeps_every_value(found: Report, original: [Entry], relay: [Entry]) -> B
 spec fn is_right_name(original: [Entry], relay: [Entry], records: Records) -> Bool {
   names = given(relay, :station_name)
   records.listed is some(listed)
-    and is_as_listed(names, listed.name)
+    and is_as_listed(:station_name, names, listed.name)
     and not overlaps(names, given(original, :vessel_name))
     and not overlaps(names, given(original, :station_name))
     and every own in records.vessels { not overlaps(names, [own.name]) }
@@ -193,9 +216,10 @@ spec fn is_right_name(original: [Entry], relay: [Entry], records: Records) -> Bo
 
 spec fn is_right_call_sign(original: [Entry], relay: [Entry], records: Records) -> Bool {
   call_signs = given(relay, :station_call_sign)
+  heard = call_signs + records.aliases
   records.listed is some(listed)
-    and is_as_listed(call_signs, listed.call_sign)
-    and not overlaps(call_signs, given(original, :call_sign))
-    and not overlaps(call_signs, given(original, :station_call_sign))
-    and every own in records.vessels { not overlaps(call_signs, [own.call_sign]) }
+    and is_as_listed(:station_call_sign, call_signs, listed.call_sign)
+    and not overlaps(heard, given(original, :call_sign))
+    and not overlaps(heard, given(original, :station_call_sign))
+    and every own in records.vessels { not overlaps(heard, [own.call_sign]) }
 }

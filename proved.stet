@@ -2,9 +2,10 @@
 // it's given, so this gives `check` lookups into any two registers whatever.
 import ./mayday { Entry, Field, Report, Station, Vessel }
 import ./rules {
-  filled_in, given, is_about_vessel, is_as_listed, judges_call_sign, judges_name, overlaps,
-  vessel_part,
+  entry_for, filled_in, given, is_about_vessel, is_as_listed, judges_call_sign, judges_name,
+  overlaps, spelled_in_relay, vessel_part,
 }
+import ./spelling { spelled_by }
 
 pub fn check_against(
   original: [Entry],
@@ -14,14 +15,16 @@ pub fn check_against(
 ) -> Report {
   spec names = given(relay, :station_name)
   spec call_signs = given(relay, :station_call_sign)
+  spec listed = entry_for(relay, stations)
+  spec heard = call_signs + spelled_in_relay(relay, listed)
 
   // A relay passes if it keeps every rule, and only then.
   claim result.passes()
     == (vessel_part(relay) == vessel_part(original)
-      and is_listed(names, call_signs, stations)
-      and not is_the_vessel(names, call_signs, original, vessels)
+      and is_listed(names, call_signs, listed)
+      and not is_the_vessel(names, heard, original, vessels)
       and not overlaps(names, given(original, :station_name))
-      and not overlaps(call_signs, given(original, :station_call_sign)))
+      and not overlaps(heard, given(original, :station_call_sign)))
 
   // A rescuer is never sent the wrong name, number, place or head count with a pass.
   claim every field: Field {
@@ -38,13 +41,19 @@ pub fn check_against(
       and every call_sign in call_signs { not given(original, :call_sign).has(call_sign) }
   }
 
+  // Nor is the vessel or the last sender, if the station list has the relay down as theirs.
+  claim if result.passes() and listed is some(entry) {
+    not given(original, :call_sign).has(entry.call_sign)
+      and not given(original, :station_call_sign).has(entry.call_sign)
+  }
+
   // Taking the vessel's records first, and then each half of the verdict, keeps the search short.
   spec found = filled_in(original, :identity_number).filter_map(number => vessels.get(number))
-  prove is_the_vessel(names, call_signs, original, vessels)
+  prove is_the_vessel(names, heard, original, vessels)
     == (overlaps(names, given(original, :vessel_name))
-      or overlaps(call_signs, given(original, :call_sign))
+      or overlaps(heard, given(original, :call_sign))
       or any own in found {
-        overlaps(names, [own.name]) or overlaps(call_signs, [own.call_sign])
+        overlaps(names, [own.name]) or overlaps(heard, [own.call_sign])
       })
 
   report = mayday.check(
@@ -68,10 +77,10 @@ pub fn check_station_against(
   stations: Map<Text, Station>,
 ) -> Report {
   spec found = filled_in(original, :identity_number).filter_map(number => vessels.get(number))
-  spec call_signs = filled_in(relay, :station_call_sign)
-  spec listed = if call_signs.size > 0 { stations.get(call_signs[0]) } else { none }
+  spec listed = entry_for(relay, stations)
+  spec aliases = spelled_in_relay(relay, listed)
   claim judges_name(result.faults(:station_name), original, relay, found, listed)
-  claim judges_call_sign(result.faults(:station_call_sign), original, relay, found, listed)
+  claim judges_call_sign(result.faults(:station_call_sign), original, relay, found, listed, aliases)
 
   mayday.check(original, relay, number => vessels.get(number), call_sign => stations.get(call_sign))
 }
@@ -92,7 +101,11 @@ pub fn check_during_outage(
     lost_numbers.has(number)
   }
 
-  spec is_station_lost = call_signs.size > 0 and lost_call_signs.has(call_signs[0])
+  spec is_station_lost = call_signs.first() is some(logged)
+    and (lost_call_signs.has(logged)
+      or (not stations.has(logged)
+        and spelled_by(logged) is some(spelled)
+        and lost_call_signs.has(spelled)))
 
   // No verdict rests on a record that couldn't be read, and no other record is needed for one.
   claim fails == (is_vessel_lost or is_station_lost)
@@ -135,11 +148,10 @@ pub fn check_refusing_blanks(
   )
 }
 
-spec fn is_listed(names: [Text], call_signs: [Text], stations: Map<Text, Station>) -> Bool {
-  call_signs.size > 0
-    and stations.get(call_signs[0]) is some(listed)
-    and is_as_listed(names, listed.name)
-    and is_as_listed(call_signs, listed.call_sign)
+spec fn is_listed(names: [Text], call_signs: [Text], listed: Station?) -> Bool {
+  listed is some(entry)
+    and is_as_listed(:station_name, names, entry.name)
+    and is_as_listed(:station_call_sign, call_signs, entry.call_sign)
 }
 
 spec fn is_the_vessel(

@@ -1,8 +1,9 @@
 // The terms that the package's claims are stated in. They're kept apart from the code, and call
-// none of it but `sound_keys`, so that one slip can't change both.
+// none of it but `sound_keys` and `spelled_by`, so that one slip can't change both.
 import ./message { Entry, Field }
 import ./names { sound_keys }
 import ./report { Fault }
+import ./spelling { spelled_by }
 import ./station { Station, Vessel }
 
 pub spec fn is_about_vessel(field: Field) -> Bool {
@@ -86,14 +87,40 @@ pub spec fn is_filled_in(values: [Text]) -> Bool {
   any value in values { not value.is_blank() }
 }
 
-// Whether a relay gives a detail, and every time just as it's listed.
-pub spec fn is_as_listed(values: [Text], listed: Str) -> Bool {
-  is_filled_in(values) and every value in values { value == listed }
+// Whether a value is exactly what's listed, or is a station's call sign that spells exactly that.
+pub spec fn is_confirmed(field: Field, value: Str, listed: Str) -> Bool {
+  value == listed
+    or (field == :station_call_sign and spelled_by(value) is some(spelled) and spelled == listed)
+}
+
+// Whether a relay gives a detail, and its entry confirms it every time.
+pub spec fn is_as_listed(field: Field, values: [Text], listed: Str) -> Bool {
+  is_filled_in(values) and every value in values { is_confirmed(field, value, listed) }
+}
+
+// The entry for the first call sign that a relay fills in, as it was logged or else as it's
+// spelled.
+pub spec fn entry_for(relay: [Entry], stations: Map<Text, Station>) -> Station? {
+  logged = filled_in(relay, :station_call_sign).first() else return none
+  if stations.has(logged) { return stations.get(logged) }
+  spelled = spelled_by(logged) else return none
+  stations.get(spelled)
+}
+
+// The entry's call sign, if the relay spells it.
+pub spec fn spelled_in_relay(relay: [Entry], listed: Station?) -> [Text] {
+  entry = listed else return []
+  is_spelled = any value in given(relay, :station_call_sign) {
+    spelled_by(value) is some(spelled) and spelled == entry.call_sign
+  }
+
+  if is_spelled { [entry.call_sign] } else { [] }
 }
 
 // Whether these are the right faults for the station's name, or for its call sign, and no others.
 pub spec fn judges_detail(
   faults: [Fault],
+  field: Field,
   values: [Text],
   listed: Str?,
   is_vessels_own: Bool,
@@ -105,7 +132,8 @@ pub spec fn judges_detail(
     faults.has(fault) == match fault {
       :missing => not is_given
       :no_register_entry => is_given and listed is none
-      :differs_from_register(text) => is_given and listed == text and not is_as_listed(values, text)
+      :differs_from_register(text) =>
+        is_given and listed == text and not is_as_listed(field, values, text)
       :vessels_own => is_given and is_vessels_own
       :unchanged => is_given and is_unchanged
       :dropped | :added | :altered | :reordered(_) => false
@@ -126,20 +154,22 @@ pub spec fn judges_name(
   names = given(relay, :station_name)
   is_own = overlaps(names, given(original, :vessel_name) + vessels.map(own => own.name))
   is_unchanged = overlaps(names, given(original, :station_name))
-  judges_detail(faults, names, listed?.name, is_own, is_unchanged)
+  judges_detail(faults, :station_name, names, listed?.name, is_own, is_unchanged)
 }
 
-// The same, for its call sign.
+// The same, for its call sign, which also goes by the `aliases`.
 pub spec fn judges_call_sign(
   faults: [Fault],
   original: [Entry],
   relay: [Entry],
   vessels: [Vessel],
   listed: Station?,
+  aliases: [Text],
 ) -> Bool {
   opaque
   call_signs = given(relay, :station_call_sign)
-  is_own = overlaps(call_signs, given(original, :call_sign) + vessels.map(own => own.call_sign))
-  is_unchanged = overlaps(call_signs, given(original, :station_call_sign))
-  judges_detail(faults, call_signs, listed?.call_sign, is_own, is_unchanged)
+  heard = call_signs + aliases
+  is_own = overlaps(heard, given(original, :call_sign) + vessels.map(own => own.call_sign))
+  is_unchanged = overlaps(heard, given(original, :station_call_sign))
+  judges_detail(faults, :station_call_sign, call_signs, listed?.call_sign, is_own, is_unchanged)
 }

@@ -1,5 +1,14 @@
 // Call signs that are spelled out in the radio alphabet, as in "Golf Kilo Foxtrot".
 import unicode
+import ./message { Field }
+import ./rules { is_confirmed }
+
+// Whether a station's detail matches what's `listed` in its entry. A name can't be spelled.
+pub fn matches_entry(field: Field, value: Str, listed: Str) -> Bool {
+  claim result == is_confirmed(field, value, listed)
+
+  value == listed or (field == :station_call_sign and spelled_by(value) == listed)
+}
 
 // Returns the call sign that some words spell, or none unless they're two or more of the alphabet's
 // and nothing else.

@@ -1,7 +1,9 @@
 // The rules for the relaying station's details, which a relay has to fill in afresh.
+import ./message { Field }
 import ./names { sound_keys }
 import ./report { Fault }
 import ./rules { is_as_listed, judges_detail, overlaps }
+import ./spelling { matches_entry }
 
 // An entry in the station list. A ship that relays a call is a station too.
 pub data Station { name: Text, call_sign: Text }
@@ -10,21 +12,29 @@ pub data Station { name: Text, call_sign: Text }
 pub data Vessel { name: Text, call_sign: Text }
 
 // Judges the values that a relay gives for the station's name, or for its call sign. They have to
-// be what's `listed` in its register entry, and can't be the `vessels_own` or the `previous`
-// sender's.
-pub fn faults(given: [Text], listed: Str?, vessels_own: [Text], previous: [Text]) -> List<Fault> {
+// match what's `listed` in its register entry. Neither they nor their `aliases` can be the
+// `vessels_own` or the `previous` sender's.
+pub fn faults(
+  field: Field,
+  given: [Text],
+  aliases: [Text],
+  listed: Str?,
+  vessels_own: [Text],
+  previous: [Text],
+) -> List<Fault> {
   claim result.is_empty()
     == (listed is some(expected)
-      and is_as_listed(given, expected)
-      and not overlaps(given, vessels_own)
-      and not overlaps(given, previous))
+      and is_as_listed(field, given, expected)
+      and not overlaps(given + aliases, vessels_own)
+      and not overlaps(given + aliases, previous))
 
   claim judges_detail(
     result,
+    field,
     given,
     listed,
-    overlaps(given, vessels_own),
-    overlaps(given, previous),
+    overlaps(given + aliases, vessels_own),
+    overlaps(given + aliases, previous),
   )
 
   // No station is taken for the vessel, or for the last sender, when they gave nothing to go by.
@@ -38,15 +48,17 @@ pub fn faults(given: [Text], listed: Str?, vessels_own: [Text], previous: [Text]
 
   if given.all(value => value.is_blank()) { return [:missing] }
 
-  var found = register_faults(given, listed)
-  if any_sound_alike(given, vessels_own) { found.push(:vessels_own) }
-  if any_sound_alike(given, previous) { found.push(:unchanged) }
+  var found = register_faults(field, given, listed)
+  heard = given + aliases
+  if any_sound_alike(heard, vessels_own) { found.push(:vessels_own) }
+  if any_sound_alike(heard, previous) { found.push(:unchanged) }
   found
 }
 
-fn register_faults(given: [Text], listed: Str?) -> List<Fault> {
+fn register_faults(field: Field, given: [Text], listed: Str?) -> List<Fault> {
   expected = listed else return [:no_register_entry]
-  if given.all(value => value == expected) { [] } else { [:differs_from_register(expected)] }
+  is_right = given.all(value => matches_entry(field, value, expected))
+  if is_right { [] } else { [:differs_from_register(expected)] }
 }
 
 // This is looser than the other comparisons, because here it's a match that fails the check. A
