@@ -1,4 +1,7 @@
 // Where a relay's values first differ from those that it should have given.
+import ./message { Field }
+import ./rules { is_confirmed }
+import ./spelling { matches_entry, spelled_by }
 
 // Which pair of values it is, and which of their characters, both counted from 0. A side is none if
 // its value has already ended.
@@ -19,16 +22,25 @@ pub fn from_original(relayed: [Text], original: [Text]) -> Difference? {
   within_pair(pair, try relayed.get(pair), try original.get(pair))
 }
 
-// Compares each value with the one in the register.
-pub fn from_register(relayed: [Text], listed: Str) -> Difference? {
-  claim (result is none) == every value in relayed { value == listed }
+// Compares the first value that doesn't match the register with the one there. If it's a spelled
+// call sign, its characters say nothing about where it's wrong, so there's no difference to point
+// to.
+pub fn from_register(field: Field, relayed: [Text], listed: Str) -> Difference? {
+  claim (result is none)
+    == match relayed.find_where(value => not is_confirmed(field, value, listed)) {
+      some(first) => field == :station_call_sign and spelled_by(relayed[first]) is not none
+      none => true
+    }
+
   claim if result is some(found) {
     found.pair < relayed.size
-      and (every value in relayed[..found.pair] { value == listed })
+      and (every value in relayed[..found.pair] { is_confirmed(field, value, listed) })
+      and not is_confirmed(field, relayed[found.pair], listed)
       and is_where_they_part(found, relayed[found.pair], listed)
   }
 
-  pair = try relayed.find_where(value => value != listed)
+  pair = try relayed.find_where(value => not matches_entry(field, value, listed))
+  if field == :station_call_sign and spelled_by(relayed[pair]) is not none { return none }
   within_pair(pair, relayed[pair], listed)
 }
 

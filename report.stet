@@ -117,7 +117,7 @@ spec fn Line.shows_difference(self, text: Str, fault: Fault) -> Bool {
   match fault {
     :altered => text.contains(@pointer(difference.from_original(@relayed, @original)))
     :differs_from_register(listed) =>
-      text.contains(@pointer(difference.from_register(@relayed, listed)))
+      text.contains(@pointer(difference.from_register(@field, @relayed, listed)))
     else => true
   }
 }
@@ -137,7 +137,7 @@ fn Line.explain(self, fault: Fault) -> Text {
     :missing => "missing"
     :no_register_entry => "no register entry confirms {quoted_list(@relayed)}"
     :differs_from_register(listed) => "{quoted_list(@relayed)} should be {quoted(listed)}"
-      + @pointer(difference.from_register(@relayed, listed))
+      + @pointer(difference.from_register(@field, @relayed, listed))
     :vessels_own => "{quoted_list(@relayed)} is the distressed vessel's own"
     :unchanged => "{quoted_list(@relayed)} was left unchanged from the original"
   }

@@ -99,6 +99,24 @@ test "each copy of the call sign has to be the entry's, or spell it" {
   ])) == [(:station_call_sign, :differs_from_register("India Juliet"))]
 }
 
+test "a line points to the first copy that doesn't match, unless that one is spelled" {
+  (logged, words): (List<Str>, Str) = each(
+    (
+      ["Golf Kilo Foxtrot", "GKE"],
+      `"Golf Kilo Foxtrot", "GKE" should be "GKF" (value 2, character 3: "E" instead of "F")`,
+    ),
+    (["GKF", "Golf Kilo Echo"], `"GKF", "Golf Kilo Echo" should be "GKF"`),
+    (["GKF", "Golf Kilo Echo", "GKE"], `"GKF", "Golf Kilo Echo", "GKE" should be "GKF"`),
+    (
+      ["GKF", "Golf K", "Golf Kilo"],
+      `"GKF", "Golf K", "Golf Kilo" should be "GKF" (value 2, character 2: "o" instead of "K")`,
+    ),
+  )
+
+  expect "{check_sender("Falmouth Coastguard", logged)}".lines().last()
+    == "  station call sign: {words}"
+}
+
 test "a lenient lookup doesn't let a spelling of another call sign through" {
   call_sign = each("gkf", "G K F", "GKF2", "GK")
   relay = sent_by("Falmouth Coastguard", ["Golf Kilo Foxtrot"]) + call()
