@@ -12,7 +12,7 @@ import ./reading_rules { are_in_order, is_at_its_place, loses_no_word }
 import ./report
 import ./rules {
   are_reordered, filled_in, given, is_about_vessel, is_all_before, is_as_listed, judges_call_sign,
-  judges_name, judges_wording, overlaps, spelled_in_relay, vessel_part,
+  judges_name, judges_wording, overlaps, spelled_in_original, spelled_in_relay, vessel_part,
 }
 import ./spelling { spelled_by }
 import ./station
@@ -54,10 +54,11 @@ pub fn read_transcript(text: Str) -> Reading fails Refusal {
 // Compares a relay with the original, field by field.
 //
 // `find_vessel` is given the distressed vessel's identity number, and `find_station` the relaying
-// station's call sign, but never a blank. Each returns none if it has no such entry. A call sign
-// that's spelled, and isn't listed as it was logged, is then looked up by what it spells. If a
-// lookup fails, the call fails in the same way, since a register that's down says nothing about the
-// relay.
+// station's call sign, but never a blank. Each returns none if it has no such entry. If one fails,
+// the call fails in the same way, since a register that's down says nothing about the relay.
+//
+// If a spelled call sign finds nothing, `find_station` is then given what it spells. It's also
+// given any call sign in the original that spells the relaying station's.
 pub fn check<E>(
   original: [Entry],
   relay: [Entry],
@@ -76,7 +77,15 @@ pub fn check<E>(
   vessels = keys_of(original, :identity_number).filter_map(number => find_vessel(number))
   call_signs = keys_of(relay, :station_call_sign)
   listed = if call_signs.first() is some(logged) { look_up(logged, find_station) } else { none }
-  compare(original, relay, Records { vessels, listed, aliases: aliases_in_relay(relay, listed) })
+
+  // Only the list can tell whether the original's "India Juliet" is IJ, or another station.
+  in_original = spellings_in_original(original, listed).filter(words => {
+    other = find_station(words) else return true
+    other.call_sign == listed?.call_sign
+  })
+
+  aliases = aliases_in_relay(relay, listed) + in_original
+  compare(original, relay, Records { vessels, listed, aliases })
 }
 
 // The words come first, since some stations are listed as words.
@@ -91,6 +100,15 @@ fn aliases_in_relay(relay: [Entry], listed: Station?) -> List<Text> {
   call_sign = listed?.call_sign else return []
   is_spelled = values_of(relay, :station_call_sign).any(value => spelled_by(value) == call_sign)
   if is_spelled { [call_sign] } else { [] }
+}
+
+// The call signs of the vessel, or of the last sender, that could be the station's spelled out.
+fn spellings_in_original(original: [Entry], listed: Station?) -> List<Text> {
+  claim result == spelled_in_original(original, listed)
+
+  call_sign = listed?.call_sign else return []
+  theirs = values_of(original, :call_sign) + values_of(original, :station_call_sign)
+  theirs.filter(words => station.could_spell(words, call_sign))
 }
 
 // The values of a field that can be looked up. A blank could find any boat that has no number, or

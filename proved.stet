@@ -2,8 +2,8 @@
 // it's given, so this gives `check` lookups into any two registers whatever.
 import ./mayday { Entry, Field, Report, Station, Vessel }
 import ./rules {
-  entry_for, filled_in, given, is_about_vessel, is_as_listed, judges_call_sign, judges_name,
-  overlaps, spelled_in_relay, vessel_part,
+  aliases_of, entry_for, filled_in, given, is_about_vessel, is_as_listed, judges_call_sign,
+  judges_name, overlaps, spelled_in_original, vessel_part,
 }
 import ./spelling { spelled_by }
 
@@ -16,7 +16,7 @@ pub fn check_against(
   spec names = given(relay, :station_name)
   spec call_signs = given(relay, :station_call_sign)
   spec listed = entry_for(relay, stations)
-  spec heard = call_signs + spelled_in_relay(relay, listed)
+  spec heard = call_signs + aliases_of(original, relay, stations)
 
   // A relay passes if it keeps every rule, and only then.
   claim result.passes()
@@ -78,7 +78,7 @@ pub fn check_station_against(
 ) -> Report {
   spec found = filled_in(original, :identity_number).filter_map(number => vessels.get(number))
   spec listed = entry_for(relay, stations)
-  spec aliases = spelled_in_relay(relay, listed)
+  spec aliases = aliases_of(original, relay, stations)
   claim judges_name(result.faults(:station_name), original, relay, found, listed)
   claim judges_call_sign(result.faults(:station_call_sign), original, relay, found, listed, aliases)
 
@@ -101,11 +101,14 @@ pub fn check_during_outage(
     lost_numbers.has(number)
   }
 
-  spec is_station_lost = call_signs.first() is some(logged)
+  spec is_entry_lost = call_signs.first() is some(logged)
     and (lost_call_signs.has(logged)
       or (not stations.has(logged)
         and spelled_by(logged) is some(spelled)
         and lost_call_signs.has(spelled)))
+
+  spec spellings = spelled_in_original(original, entry_for(relay, stations))
+  spec is_station_lost = is_entry_lost or any words in spellings { lost_call_signs.has(words) }
 
   // No verdict rests on a record that couldn't be read, and no other record is needed for one.
   claim fails == (is_vessel_lost or is_station_lost)

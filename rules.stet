@@ -117,6 +117,26 @@ pub spec fn spelled_in_relay(relay: [Entry], listed: Station?) -> [Text] {
   if is_spelled { [entry.call_sign] } else { [] }
 }
 
+pub spec fn is_spelling_like(words: Str, call_sign: Text) -> Bool {
+  spelled_by(words) is some(spelled) and overlaps([spelled], [call_sign])
+}
+
+// The original's call signs, the vessel's or its sender's, that spell one like the entry's.
+pub spec fn spelled_in_original(original: [Entry], listed: Station?) -> [Text] {
+  entry = listed else return []
+  call_signs = given(original, :call_sign) + given(original, :station_call_sign)
+  call_signs.filter(words => is_spelling_like(words, entry.call_sign))
+}
+
+// The other ways in which the messages write the relaying station's call sign. Words that are
+// listed for another station aren't one.
+pub spec fn aliases_of(original: [Entry], relay: [Entry], stations: Map<Text, Station>) -> [Text] {
+  listed = entry_for(relay, stations)
+  spelled_in_relay(relay, listed) + spelled_in_original(original, listed).filter(words => {
+    not stations.has(words) or stations.get(words)?.call_sign == listed?.call_sign
+  })
+}
+
 // Whether these are the right faults for the station's name, or for its call sign, and no others.
 pub spec fn judges_detail(
   faults: [Fault],

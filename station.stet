@@ -2,8 +2,8 @@
 import ./message { Field }
 import ./names { sound_keys }
 import ./report { Fault }
-import ./rules { is_as_listed, judges_detail, overlaps }
-import ./spelling { matches_entry }
+import ./rules { is_as_listed, is_spelling_like, judges_detail, overlaps }
+import ./spelling { matches_entry, spelled_by }
 
 // An entry in the station list. A ship that relays a call is a station too.
 pub data Station { name: Text, call_sign: Text }
@@ -59,6 +59,13 @@ fn register_faults(field: Field, given: [Text], listed: Str?) -> List<Fault> {
   expected = listed else return [:no_register_entry]
   is_right = given.all(value => matches_entry(field, value, expected))
   if is_right { [] } else { [:differs_from_register(expected)] }
+}
+
+// Whether some words spell this call sign, or one that sounds the same.
+pub fn could_spell(words: Str, call_sign: Text) -> Bool {
+  claim result == is_spelling_like(words, call_sign)
+
+  spelled_by(words) is some(spelled) and any_sound_alike([spelled], [call_sign])
 }
 
 // This is looser than the other comparisons, because here it's a match that fails the check. A

@@ -134,7 +134,7 @@ test "a station's name can't be spelled" {
     == `  station name: "Golf Kilo" should be "GK" (character 2: "o" instead of "K")`
 }
 
-test "nor can the vessel's call sign, unless the vessel spelled it" {
+test "the vessel's call sign can't be spelled, unless the vessel spelled it" {
   spelled = call("Mike Alfa Bravo Charlie Seven")
   relay = sent_by("Falmouth Coastguard", ["GKF"]) + spelled
   lines = "{check_relay(call(), relay)}".lines().map(line => copy line)
@@ -178,4 +178,35 @@ test "spelling doesn't disguise the vessel's call sign, or the last sender's" {
 test "a station that's listed as words can relay for the call sign that they spell" {
   source = Entry(each(:call_sign, :station_call_sign), "IJ")
   expect check_after(source, sent_by("Rescue Helicopter", ["India Juliet"])).passes()
+}
+
+test "a spelling in the original is no disguise either, however the relay gives the call sign" {
+  theirs = "mike delta echo foxtrot 2"
+  (source, fault): (Entry, Fault) =
+    each((Entry(:call_sign, theirs), :vessels_own), (Entry(:station_call_sign, theirs), :unchanged))
+
+  found = check_after(source, sent_by("Kittiwake", [each("MDEF2", "Mike Delta Echo Foxtrot Two")]))
+  expect all_faults(found) == [(:station_call_sign, fault)]
+}
+
+test "that holds with a list that finds spellings itself, or has spaces in its call signs" {
+  call_sign = each("MABC7", "mabc 7")
+  original = call("Mike Alfa Bravo Charlie Seven")
+  relay = sent_by("Tern", [call_sign]) + original
+  found = mayday.check(original, relay, _ => none, _ => Station { name: "Tern", call_sign })
+  expect all_faults(found) == [(:station_call_sign, :vessels_own)]
+}
+
+test "a station can relay for another that's listed as the words that spell its call sign" {
+  source = Entry(each(:call_sign, :station_call_sign), "India Juliet")
+  expect check_after(source, sent_by("Petrel", [each("IJ", "India Juliett")])).passes()
+}
+
+test "the original's call sign is only looked up if it spells the relaying station's" {
+  lost = "India Juliet"
+  original = call(lost)
+  expect check_without(lost, original, sent_by("Puffin", ["AJX9"]) + original).passes()
+  expect check_without(lost, original, sent_by("Petrel", ["IJ"]) + original) fails ListDown {
+    call_sign: lost,
+  }
 }
