@@ -598,6 +598,9 @@ table Word | text: Str {
   coast    | "Falmouth Coastguard"
   its_sign | "GKF"
   dotted   | "G.K.F."
+  spelled  | "Golf Kilo Foxtrot"
+  misheard | "Golf Kilo Echo"
+  own_said | "Mike Alfa Bravo Charlie Seven"
 }
 
 type Slip = drop(u8) | insert(u8, Field, Word) | reword(u8, Word) | exchange(u8, u8)
@@ -622,20 +625,36 @@ fn bare_capitals(word: Str) -> Text {
   word.upper_ascii().replace(" ", "").replace("-", "").replace(".", "")
 }
 
+// What each spelling here spells. None of the stations is listed as words.
+const spellings: List<(Text, Text)> = [
+  ("Golf Kilo Foxtrot", "GKF"),
+  ("Golf Kilo Echo", "GKE"),
+  ("Echo Juliett Kilo", "EJK"),
+  ("Mike Alfa Bravo Charlie Seven", "MABC7"),
+  ("mike alpha bravo charlie 7", "MABC7"),
+  ("Echo India X-ray Yankee Two", "EIXY2"),
+]
+
+fn unspelled(entry: Entry) -> Entry {
+  if entry.field is not :call_sign | :station_call_sign { return entry }
+  spelling = spellings.first_where(((words, _)) => words == entry.value) else return entry
+  Entry(entry.field, spelling.1)
+}
+
 // The spec's rules for whole messages, with none of the package's code.
 fn should_pass(original: [Entry], relay: [Entry]) -> Bool {
   details = relay.filter(entry => entry.field is :station_name | :station_call_sign)
   said = original.filter(entry => entry.field is not :station_name | :station_call_sign)
   if relay.filter(entry => not details.has(entry)) != said { return false }
 
-  var taken = original.map(entry => (entry.field, bare_capitals(entry.value)))
+  var taken = original.map(entry => (entry.field, bare_capitals(unspelled(entry).value)))
   if original.has(Entry(:identity_number, "235001234")) {
     taken.extend([(:vessel_name, "SEAOTTER"), (:call_sign, "MABC7")])
   }
 
   stations.any(listed => {
     name = bare_capitals(listed.name)
-    Set.of(details) == Set.of(sent_by(listed.name, listed.call_sign))
+    Set.of(details.map(entry => unspelled(entry))) == Set.of(sent_by(listed.name, listed.call_sign))
       and not taken.has((:vessel_name, name))
       and not taken.has((:station_name, name))
       and not taken.has((:call_sign, listed.call_sign))
@@ -646,11 +665,13 @@ fn should_pass(original: [Entry], relay: [Entry]) -> Bool {
 test "the verdict agrees with a plain model" (by_vessel: List<Slip>, by_station: List<Slip>) {
   original = with_slips(call(), by_vessel)
   listed = each(stations)
+  spelled = spellings.filter(((_, call_sign)) => call_sign == listed.call_sign)
+  logged = each([listed.call_sign] + spelled.map(((words, _)) => words))
   said = without(without(original, :station_name), :station_call_sign)
 
   // Every prefix is tried, since a long run of slips would nearly always fail.
   for count in 0..=by_station.size {
-    relay = with_slips(sent_by(listed.name, listed.call_sign) + said, by_station[..count])
+    relay = with_slips(sent_by(listed.name, logged) + said, by_station[..count])
     found = check_relay(original, relay)
     expect found.passes() == should_pass(original, relay)
 
