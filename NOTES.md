@@ -37,6 +37,7 @@
 - The station is looked up by its call sign as logged. Only if that finds nothing, and the call sign is spelled, is what it spells looked up.
 - A line points to the first station call sign that doesn't match the entry, unless that one is spelled. Names are never read as spelled.
 - Nor is a call sign in either register. An entry "India Juliet" confirms neither "IJ" nor "India Juliett", and that station can relay for a vessel "IJ".
+- A spelled call sign in the original stands for what it spells, unless the station list has exactly those words as a call sign. That holds for the vessel's too.
 - A spelling in the relay only counts as the vessel's or the last sender's call sign if it spells the entry's, or sounds like theirs as it's logged. Any other fails just for not matching an entry.
 
 ### Transcripts

@@ -11,8 +11,9 @@ import ./message { values_of }
 import ./reading_rules { are_in_order, is_at_its_place, loses_no_word }
 import ./report
 import ./rules {
-  are_reordered, filled_in, given, is_about_vessel, is_all_before, is_as_listed, judges_call_sign,
-  judges_name, judges_wording, overlaps, spelled_in_original, spelled_in_relay, vessel_part,
+  are_reordered, filled_in, forms_of_call_sign, given, is_about_vessel, is_all_before,
+  is_right_call_sign, is_right_name, judges_call_sign, judges_name, judges_wording,
+  spelled_in_original, spelled_in_relay, unlisted, vessel_part,
 }
 import ./spelling { spelled_by }
 import ./station
@@ -79,21 +80,26 @@ pub fn check<E>(
   listed = if call_signs.first() is some(logged) { look_up(logged, find_station) } else { none }
 
   // Only the list can tell whether the original's "India Juliet" is IJ, or another station.
-  in_original = spellings_in_original(original, listed).filter(words => {
-    other = find_station(words) else return true
-    other.call_sign == listed?.call_sign
-  })
-
-  aliases = aliases_in_relay(relay, listed) + in_original
-  compare(original, relay, Records { vessels, listed, aliases })
+  spellings = spellings_in_original(original, listed)
+  others = spellings.filter_map(words => find_station(words))
+  compare(original, relay, Records { vessels, listed, others })
 }
 
 // The words come first, since some stations are listed as words.
-fn look_up<E>(logged: Str, find_station: readonly fn(Str) -> Station? fails E) -> Station? fails E {
+inline fn look_up<E>(logged: Str, find_station: readonly fn(Str) -> Station? fails E) -> Station?
+    fails E {
   find_station(logged) else find_station(try spelled_by(logged))
 }
 
-// Spelling a call sign mustn't disguise it, so it's also compared as its entry has it.
+// Spelling the station's call sign mustn't disguise it, whichever message does so.
+fn call_sign_forms(original: [Entry], relay: [Entry], records: Records) -> List<Text> {
+  claim identical(result, forms_of_call_sign(original, relay, records.listed, records.others))
+
+  aliases = aliases_in_relay(relay, records.listed) + aliases_in_original(original, records)
+  values_of(relay, :station_call_sign) + aliases
+}
+
+// The entry's call sign, if the relay spells it.
 fn aliases_in_relay(relay: [Entry], listed: Station?) -> List<Text> {
   claim result == spelled_in_relay(relay, listed)
 
@@ -102,12 +108,21 @@ fn aliases_in_relay(relay: [Entry], listed: Station?) -> List<Text> {
   if is_spelled { [call_sign] } else { [] }
 }
 
+// Words that are listed as another station's call sign don't spell this one's.
+fn aliases_in_original(original: [Entry], records: Records) -> List<Text> {
+  claim result == unlisted(spelled_in_original(original, records.listed), records.others)
+
+  taken = Set.of(records.others.map(other => other.call_sign))
+  spellings_in_original(original, records.listed).filter(words => not taken.has(words))
+}
+
 // The call signs of the vessel, or of the last sender, that could be the station's spelled out.
 fn spellings_in_original(original: [Entry], listed: Station?) -> List<Text> {
-  claim result == spelled_in_original(original, listed)
+  claim identical(result, spelled_in_original(original, listed))
+  claim every words in result { not words.is_blank() }
 
   call_sign = listed?.call_sign else return []
-  theirs = values_of(original, :call_sign) + values_of(original, :station_call_sign)
+  theirs = keys_of(original, :call_sign) + keys_of(original, :station_call_sign)
   theirs.filter(words => station.could_spell(words, call_sign))
 }
 
@@ -119,9 +134,9 @@ fn keys_of(entries: [Entry], field: Field) -> List<Text> {
   values_of(entries, field).filter(value => not value.is_blank())
 }
 
-// What the lookups found for the distressed vessel and for the relaying station. `aliases` are
-// other ways to write the station's call sign.
-type Records { vessels: List<Vessel>, listed: Station?, aliases: List<Text> }
+// What the lookups found for the distressed vessel and for the relaying station. `others` are what
+// they found for the original's words that could spell the station's call sign.
+type Records { vessels: List<Vessel>, listed: Station?, others: List<Station> }
 
 fn compare(original: [Entry], relay: [Entry], records: Records) -> Report {
   claim judges_vessel_fields(result, original, relay)
@@ -134,8 +149,10 @@ fn compare(original: [Entry], relay: [Entry], records: Records) -> Report {
     if is_about_vessel(field) { result.faults(field).is_empty() }
   }) == (vessel_part(relay) == vessel_part(original))
 
-  claim result.faults(:station_name).is_empty() == is_right_name(original, relay, records)
-  claim result.faults(:station_call_sign).is_empty() == is_right_call_sign(original, relay, records)
+  claim result.faults(:station_name).is_empty()
+    == is_right_name(original, relay, records.vessels, records.listed)
+  claim result.faults(:station_call_sign).is_empty()
+    == is_right_call_sign(original, relay, records.vessels, records.listed, records.others)
   claim judges_name(result.faults(:station_name), original, relay, records.vessels, records.listed)
   claim judges_call_sign(
     result.faults(:station_call_sign),
@@ -143,7 +160,7 @@ fn compare(original: [Entry], relay: [Entry], records: Records) -> Report {
     relay,
     records.vessels,
     records.listed,
-    records.aliases,
+    records.others,
   )
 
   proof lemmas.comparisons_agree(original, relay)
@@ -157,9 +174,13 @@ fn compare(original: [Entry], relay: [Entry], records: Records) -> Report {
 
 fn faults_of(original: [Entry], relay: [Entry], records: Records, field: Field) -> List<Fault> {
   claim if is_about_vessel(field) { result == verbatim.faults(original, relay, field) }
-  claim if field == :station_name { result.is_empty() == is_right_name(original, relay, records) }
+  claim if field == :station_name {
+    result.is_empty() == is_right_name(original, relay, records.vessels, records.listed)
+  }
+
   claim if field == :station_call_sign {
-    result.is_empty() == is_right_call_sign(original, relay, records)
+    result.is_empty()
+      == is_right_call_sign(original, relay, records.vessels, records.listed, records.others)
   }
 
   claim if field == :station_name {
@@ -167,14 +188,14 @@ fn faults_of(original: [Entry], relay: [Entry], records: Records, field: Field) 
   }
 
   claim if field == :station_call_sign {
-    judges_call_sign(result, original, relay, records.vessels, records.listed, records.aliases)
+    judges_call_sign(result, original, relay, records.vessels, records.listed, records.others)
   }
 
   match field {
     :station_name => station.faults(
       field,
       given: values_of(relay, field),
-      aliases: [],
+      heard: values_of(relay, field),
       listed: records.listed?.name,
       vessels_own: values_of(original, :vessel_name) + records.vessels.map(own => own.name),
       previous: values_of(original, field),
@@ -182,7 +203,7 @@ fn faults_of(original: [Entry], relay: [Entry], records: Records, field: Field) 
     :station_call_sign => station.faults(
       field,
       given: values_of(relay, field),
-      aliases: records.aliases,
+      heard: call_sign_forms(original, relay, records),
       listed: records.listed?.call_sign,
       vessels_own: values_of(original, :call_sign) + records.vessels.map(own => own.call_sign),
       previous: values_of(original, field),
@@ -221,23 +242,4 @@ spec fn keeps_every_value(found: Report, original: [Entry], relay: [Entry]) -> B
   every line in found.lines {
     line.original == given(original, line.field) and line.relayed == given(relay, line.field)
   }
-}
-
-spec fn is_right_name(original: [Entry], relay: [Entry], records: Records) -> Bool {
-  names = given(relay, :station_name)
-  records.listed is some(listed)
-    and is_as_listed(:station_name, names, listed.name)
-    and not overlaps(names, given(original, :vessel_name))
-    and not overlaps(names, given(original, :station_name))
-    and every own in records.vessels { not overlaps(names, [own.name]) }
-}
-
-spec fn is_right_call_sign(original: [Entry], relay: [Entry], records: Records) -> Bool {
-  call_signs = given(relay, :station_call_sign)
-  heard = call_signs + records.aliases
-  records.listed is some(listed)
-    and is_as_listed(:station_call_sign, call_signs, listed.call_sign)
-    and not overlaps(heard, given(original, :call_sign))
-    and not overlaps(heard, given(original, :station_call_sign))
-    and every own in records.vessels { not overlaps(heard, [own.call_sign]) }
 }

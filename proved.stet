@@ -2,8 +2,9 @@
 // it's given, so this gives `check` lookups into any two registers whatever.
 import ./mayday { Entry, Field, Report, Station, Vessel }
 import ./rules {
-  aliases_of, entry_for, filled_in, given, is_about_vessel, is_as_listed, judges_call_sign,
-  judges_name, overlaps, spelled_in_original, vessel_part,
+  entry_for, filled_in, forms_of_call_sign, given, is_about_vessel, is_as_listed,
+  is_right_call_sign, is_right_name, judges_call_sign, judges_name, overlaps, spelled_in_original,
+  vessel_part,
 }
 import ./spelling { spelled_by }
 
@@ -16,7 +17,8 @@ pub fn check_against(
   spec names = given(relay, :station_name)
   spec call_signs = given(relay, :station_call_sign)
   spec listed = entry_for(relay, stations)
-  spec heard = call_signs + aliases_of(original, relay, stations)
+  spec others = spelled_in_original(original, listed).filter_map(words => stations.get(words))
+  spec heard = forms_of_call_sign(original, relay, listed, others)
 
   // A relay passes if it keeps every rule, and only then.
   claim result.passes()
@@ -66,7 +68,25 @@ pub fn check_against(
     == (vessel_part(relay) == vessel_part(original)
       and report.faults(:station_name).is_empty()
       and report.faults(:station_call_sign).is_empty())
+  prove report.faults(:station_name).is_empty() == is_right_name(original, relay, found, listed)
+  prove report.faults(:station_call_sign).is_empty()
+    == is_right_call_sign(original, relay, found, listed, others)
+  proof right_call_sign_is_new(original, relay, found, listed, others)
   report
+}
+
+// A call sign that passes isn't in the original as it's listed, however the relay gave it.
+proof fn right_call_sign_is_new(
+  original: [Entry],
+  relay: [Entry],
+  vessels: [Vessel],
+  listed: Station?,
+  others: [Station],
+) {
+  claim if is_right_call_sign(original, relay, vessels, listed, others) and listed is some(entry) {
+    not given(original, :call_sign).has(entry.call_sign)
+      and not given(original, :station_call_sign).has(entry.call_sign)
+  }
 }
 
 // Each of the station's details gets just the faults that it should.
@@ -78,9 +98,9 @@ pub fn check_station_against(
 ) -> Report {
   spec found = filled_in(original, :identity_number).filter_map(number => vessels.get(number))
   spec listed = entry_for(relay, stations)
-  spec aliases = aliases_of(original, relay, stations)
+  spec others = spelled_in_original(original, listed).filter_map(words => stations.get(words))
   claim judges_name(result.faults(:station_name), original, relay, found, listed)
-  claim judges_call_sign(result.faults(:station_call_sign), original, relay, found, listed, aliases)
+  claim judges_call_sign(result.faults(:station_call_sign), original, relay, found, listed, others)
 
   mayday.check(original, relay, number => vessels.get(number), call_sign => stations.get(call_sign))
 }

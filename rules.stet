@@ -12,6 +12,8 @@ pub spec fn is_about_vessel(field: Field) -> Bool {
 
 // The values that a message gives for a field, in order.
 pub spec fn given(message: [Entry], field: Field) -> [Text] {
+  claim every value in result { value.size <= Size.max_items() }
+
   message.filter(entry => entry.field == field).map(entry => entry.value)
 }
 
@@ -71,6 +73,10 @@ pub spec fn vessel_part(message: [Entry]) -> [Entry] {
 
 // A name sounds like itself, whatever its keys are.
 spec fn sound_alike(a: Str, b: Str) -> Bool {
+  opaque
+
+  claim if a == b { result }
+
   a == b or any key in sound_keys(a) { sound_keys(b).has(key) }
 }
 
@@ -87,10 +93,39 @@ pub spec fn is_filled_in(values: [Text]) -> Bool {
   any value in values { not value.is_blank() }
 }
 
+// The character that a word of the radio alphabet stands for, given in capitals.
+pub spec fn meaning_of(word: Str) -> u8? {
+  match word {
+    "ALFA" | "ALPHA" | "BRAVO" | "CHARLIE" | "DELTA" | "ECHO" | "FOXTROT" | "GOLF" => word[0]
+    "HOTEL" | "INDIA" | "JULIETT" | "JULIET" | "KILO" | "LIMA" | "MIKE" | "NOVEMBER" => word[0]
+    "OSCAR" | "PAPA" | "QUEBEC" | "ROMEO" | "SIERRA" | "TANGO" | "UNIFORM" | "VICTOR" => word[0]
+    "WHISKEY" | "X-RAY" | "XRAY" | "YANKEE" | "ZULU" => word[0]
+    "ZERO" => '0'
+    "ONE" => '1'
+    "TWO" => '2'
+    "THREE" => '3'
+    "FOUR" => '4'
+    "FIVE" => '5'
+    "SIX" => '6'
+    "SEVEN" => '7'
+    "EIGHT" => '8'
+    "NINE" | "NINER" => '9'
+    "0" | "1" | "2" | "3" | "4" | "5" | "6" | "7" | "8" | "9" => word[0]
+    else => none
+  }
+}
+
+spec fn spells(words: Str, call_sign: Str) -> Bool {
+  opaque
+
+  claim if result { not words.is_blank() and not call_sign.is_blank() }
+
+  spelled_by(words) is some(spelled) and spelled == call_sign
+}
+
 // Whether a value is exactly what's listed, or is a station's call sign that spells exactly that.
 pub spec fn is_confirmed(field: Field, value: Str, listed: Str) -> Bool {
-  value == listed
-    or (field == :station_call_sign and spelled_by(value) is some(spelled) and spelled == listed)
+  value == listed or (field == :station_call_sign and spells(value, listed))
 }
 
 // Whether a relay gives a detail, and its entry confirms it every time.
@@ -101,40 +136,60 @@ pub spec fn is_as_listed(field: Field, values: [Text], listed: Str) -> Bool {
 // The entry for the first call sign that a relay fills in, as it was logged or else as it's
 // spelled.
 pub spec fn entry_for(relay: [Entry], stations: Map<Text, Station>) -> Station? {
-  logged = filled_in(relay, :station_call_sign).first() else return none
-  if stations.has(logged) { return stations.get(logged) }
-  spelled = spelled_by(logged) else return none
-  stations.get(spelled)
+  call_signs = filled_in(relay, :station_call_sign)
+  if call_signs.size == 0 {
+    none
+  } else if stations.get(call_signs[0]) is some(entry) {
+    entry
+  } else if spelled_by(call_signs[0]) is some(spelled) {
+    stations.get(spelled)
+  } else {
+    none
+  }
 }
 
 // The entry's call sign, if the relay spells it.
 pub spec fn spelled_in_relay(relay: [Entry], listed: Station?) -> [Text] {
+  opaque
   entry = listed else return []
-  is_spelled = any value in given(relay, :station_call_sign) {
-    spelled_by(value) is some(spelled) and spelled == entry.call_sign
-  }
+  is_spelled = any value in given(relay, :station_call_sign) { spells(value, entry.call_sign) }
 
   if is_spelled { [entry.call_sign] } else { [] }
 }
 
+// Whether some words spell a call sign that sounds like this one.
 pub spec fn is_spelling_like(words: Str, call_sign: Text) -> Bool {
+  opaque
   spelled_by(words) is some(spelled) and overlaps([spelled], [call_sign])
 }
 
 // The original's call signs, the vessel's or its sender's, that spell one like the entry's.
 pub spec fn spelled_in_original(original: [Entry], listed: Station?) -> [Text] {
+  opaque
   entry = listed else return []
-  call_signs = given(original, :call_sign) + given(original, :station_call_sign)
+  call_signs = filled_in(original, :call_sign) + filled_in(original, :station_call_sign)
   call_signs.filter(words => is_spelling_like(words, entry.call_sign))
 }
 
-// The other ways in which the messages write the relaying station's call sign. Words that are
-// listed for another station aren't one.
-pub spec fn aliases_of(original: [Entry], relay: [Entry], stations: Map<Text, Station>) -> [Text] {
-  listed = entry_for(relay, stations)
-  spelled_in_relay(relay, listed) + spelled_in_original(original, listed).filter(words => {
-    not stations.has(words) or stations.get(words)?.call_sign == listed?.call_sign
-  })
+// The call signs that none of these stations has.
+pub spec fn unlisted(call_signs: [Text], stations: [Station]) -> [Text] {
+  call_signs.filter(words => not stations.any(other => other.call_sign == words))
+}
+
+// All the ways in which the messages write the relaying station's call sign. Words that are the
+// call sign of one of the `others` aren't one.
+pub spec fn forms_of_call_sign(
+  original: [Entry],
+  relay: [Entry],
+  listed: Station?,
+  others: [Station],
+) -> [Text] {
+  opaque
+
+  claim every form in result { form.size <= Size.max_items() }
+
+  given(relay, :station_call_sign)
+    + (spelled_in_relay(relay, listed) + unlisted(spelled_in_original(original, listed), others))
 }
 
 // Whether these are the right faults for the station's name, or for its call sign, and no others.
@@ -177,19 +232,50 @@ pub spec fn judges_name(
   judges_detail(faults, :station_name, names, listed?.name, is_own, is_unchanged)
 }
 
-// The same, for its call sign, which also goes by the `aliases`.
+// The same, for its call sign, in any of its forms.
 pub spec fn judges_call_sign(
   faults: [Fault],
   original: [Entry],
   relay: [Entry],
   vessels: [Vessel],
   listed: Station?,
-  aliases: [Text],
+  others: [Station],
 ) -> Bool {
   opaque
   call_signs = given(relay, :station_call_sign)
-  heard = call_signs + aliases
+  heard = forms_of_call_sign(original, relay, listed, others)
   is_own = overlaps(heard, given(original, :call_sign) + vessels.map(own => own.call_sign))
   is_unchanged = overlaps(heard, given(original, :station_call_sign))
   judges_detail(faults, :station_call_sign, call_signs, listed?.call_sign, is_own, is_unchanged)
+}
+
+// Whether there's nothing wrong with the station's name.
+pub spec fn is_right_name(
+  original: [Entry],
+  relay: [Entry],
+  vessels: [Vessel],
+  listed: Station?,
+) -> Bool {
+  names = given(relay, :station_name)
+  listed is some(entry)
+    and is_as_listed(:station_name, names, entry.name)
+    and not overlaps(names, given(original, :vessel_name))
+    and not overlaps(names, given(original, :station_name))
+    and every own in vessels { not overlaps(names, [own.name]) }
+}
+
+// The same, for its call sign.
+pub spec fn is_right_call_sign(
+  original: [Entry],
+  relay: [Entry],
+  vessels: [Vessel],
+  listed: Station?,
+  others: [Station],
+) -> Bool {
+  heard = forms_of_call_sign(original, relay, listed, others)
+  listed is some(entry)
+    and is_as_listed(:station_call_sign, given(relay, :station_call_sign), entry.call_sign)
+    and not overlaps(heard, given(original, :call_sign))
+    and not overlaps(heard, given(original, :station_call_sign))
+    and every own in vessels { not overlaps(heard, [own.call_sign]) }
 }

@@ -1,7 +1,7 @@
 // Call signs that are spelled out in the radio alphabet, as in "Golf Kilo Foxtrot".
 import unicode
 import ./message { Field }
-import ./rules { is_confirmed }
+import ./rules { is_confirmed, meaning_of }
 
 // Whether a station's detail matches what's `listed` in its entry. A name can't be spelled.
 pub fn matches_entry(field: Field, value: Str, listed: Str) -> Bool {
@@ -13,15 +13,32 @@ pub fn matches_entry(field: Field, value: Str, listed: Str) -> Bool {
 // Returns the call sign that some words spell, or none unless they're two or more of the alphabet's
 // and nothing else.
 pub fn spelled_by(logged: Str) -> Text? {
+  spec said = unicode.words(logged)
+  claim (result is not none)
+    == (not logged.is_blank()
+      and said.size >= 2
+      and every word in said { meaning_of(word.upper_ascii()) is not none })
+
+  claim if result is some(spelled) {
+    spelled.size == said.size
+      and every at, word in said { meaning_of(word.upper_ascii()) == spelled[at] }
+  }
+
+  // So a spelling never has a blank looked up.
+  claim if result is some(spelled) { not spelled.is_blank() }
+
   words = unicode.words(logged)
-  if words.size < 2 { return none }
+  if logged.is_blank() or words.size < 2 { return none }
 
   var call_sign = ""
-  for word in words { call_sign.push_char(try symbol_of(word.upper_ascii())) }
+  for word in words { call_sign.push(try symbol_of(word.upper_ascii())) }
   call_sign
 }
 
-table symbol_of(word: Str) -> Char? {
+table symbol_of(word: Str) -> Ascii? {
+  claim (result is none) == (meaning_of(word) is none)
+  claim if result is some(symbol) { meaning_of(word) == symbol and '0' <= symbol <= 'Z' }
+
   "ALFA" or "ALPHA"        => 'A'
   "BRAVO"                  => 'B'
   "CHARLIE"                => 'C'

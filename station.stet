@@ -12,12 +12,12 @@ pub data Station { name: Text, call_sign: Text }
 pub data Vessel { name: Text, call_sign: Text }
 
 // Judges the values that a relay gives for the station's name, or for its call sign. They have to
-// match what's `listed` in its register entry. Neither they nor their `aliases` can be the
-// `vessels_own` or the `previous` sender's.
+// match what's `listed` in its register entry. `heard` has every form of the detail, and none can
+// be the `vessels_own` or the `previous` sender's.
 pub fn faults(
   field: Field,
   given: [Text],
-  aliases: [Text],
+  heard: [Text],
   listed: Str?,
   vessels_own: [Text],
   previous: [Text],
@@ -25,16 +25,16 @@ pub fn faults(
   claim result.is_empty()
     == (listed is some(expected)
       and is_as_listed(field, given, expected)
-      and not overlaps(given + aliases, vessels_own)
-      and not overlaps(given + aliases, previous))
+      and not overlaps(heard, vessels_own)
+      and not overlaps(heard, previous))
 
   claim judges_detail(
     result,
     field,
     given,
     listed,
-    overlaps(given + aliases, vessels_own),
-    overlaps(given + aliases, previous),
+    overlaps(heard, vessels_own),
+    overlaps(heard, previous),
   )
 
   // No station is taken for the vessel, or for the last sender, when they gave nothing to go by.
@@ -49,7 +49,6 @@ pub fn faults(
   if given.all(value => value.is_blank()) { return [:missing] }
 
   var found = register_faults(field, given, listed)
-  heard = given + aliases
   if any_sound_alike(heard, vessels_own) { found.push(:vessels_own) }
   if any_sound_alike(heard, previous) { found.push(:unchanged) }
   found
