@@ -57,9 +57,20 @@ A message is a list of entries, in the order that they were spoken. You can list
 - **The vessel's fields** are `vessel_name`, `call_sign`, `identity_number`, `position`, `nature_of_distress`, `assistance_required`, `persons_on_board` and `other_information`.
 - **The sender's details** are `station_name` and `station_call_sign`. A relay needs both. The original may have them, as it does if it's a relay itself.
 
-`find_vessel` gets the original's identity number, and `find_station` gets the relay's station call sign. Neither is ever given a blank. Each returns none if there's no such entry. Have `find_station` cover ships too, if they may relay. If a lookup fails, `check` fails with the same failure and gives no verdict.
+`find_vessel` gets the original's identity number, and `find_station` gets the relay's station call sign, and may get more if a call sign is [spelled](#spelled-call-signs). Neither is ever given a blank. Each returns none if there's no such entry. Have `find_station` cover ships too, if they may relay. If a lookup fails, `check` fails with the same failure and gives no verdict.
 
 The vessel is looked up only by its identity number. Without one, the check knows the vessel only by what it said. So if it gave just its call sign, another ship with its name can relay the call and pass.
+
+## Spelled call signs
+A station may spell its call sign, so "Golf Kilo Foxtrot" matches the entry "GKF". A call sign is spelled if it's two or more of these words and nothing else, in any ASCII case, with any white space between and around them:
+- Alfa or Alpha, Bravo, Charlie, Delta, Echo, Foxtrot, Golf, Hotel, India, Juliett or Juliet, Kilo, Lima, Mike, November, Oscar, Papa, Quebec, Romeo, Sierra, Tango, Uniform, Victor, Whiskey, X-ray or Xray, Yankee and Zulu. Each stands for its first letter, as a capital.
+- Zero, One, Two, Three, Four, Five, Six, Seven, Eight, Nine or Niner, and a single ASCII digit. Each stands for its digit.
+
+No other spelling is known. "Golf K Foxtrot", "Golf-Kilo-Foxtrot", "Golf, Kilo, Foxtrot" and "Kilo" alone spell nothing.
+
+`find_station` is given the call sign as it was logged, since some stations are listed as words. If that finds nothing and the call sign is spelled, it's given what that spells. Each station call sign in the relay has to be exactly the entry's, or spell exactly that, and the report quotes it as it was logged. The station's name still has to be just as it's listed, and the vessel's call sign just as the vessel gave it.
+
+Spelling is no disguise. A station listed as "MABC7" can't relay for a vessel or a sender with that call sign, whichever message spells it. If it's the original that does, `find_station` is also given those words, in case they're another station's call sign. So "IJ" can relay for "India Juliet" if both are listed.
 
 ## Transcripts
 `read_transcript` reads the words that were logged for a call or a relay. This is demo/transcripts.stet:
@@ -147,7 +158,8 @@ A cue that begins the words may end in a colon. The value is the words without t
 - Put commas between a name's repeats. Give a call sign or a number its cue each time.
 - Put other information on a line of its own, and make OVER a clause of its own.
 - In a relay, give the station's details first. Then bring in the vessel with RECEIVED FROM or a plain MAYDAY.
-- Spell and punctuate values the same way in both transcripts, since they're compared character for character.
+- Spell and punctuate the vessel's values the same way in both transcripts, since they're compared character for character.
+- If the station spells its call sign, put only spaces between the words.
 
 ### Limits
 These rules can't fit every call, and the reader doesn't guess further. So show the operator what was read.
@@ -167,7 +179,7 @@ These rules can't fit every call, and the reader doesn't guess further. So show 
 | `altered` | vessel | The text differs |
 | `reordered(other)` | vessel | It changed places with that other field |
 | `missing` | station | The relay leaves it out or blank |
-| `no_register_entry` | station | The station's call sign is absent or blank, or isn't listed |
+| `no_register_entry` | station | The station's call sign is absent or blank, or isn't listed either as it was logged or as what it spells |
 | `differs_from_register(text)` | station | The station's entry has that text instead |
 | `vessels_own` | station | It's the distressed vessel's, by the original or by the vessel register |
 | `unchanged` | station | It's that of the original's sender |
@@ -177,6 +189,7 @@ The words of an `altered` or `differs_from_register` fault are followed by the f
 - Anything outside printable ASCII is spelled out there. A value that has already ended is `nothing`.
 - Repeated values are paired in order with the original's, or each with the register's, and the line points into the first pair that differs. It gives that pair's number, as in `(value 2, character 5: …)`, if the relay repeats the field, or if the original does and it's one of the vessel's.
 - If only the number of values differs, nothing is added.
+- A station call sign that spells the entry's doesn't differ from it. If the first one that does differ is spelled, nothing is added.
 
 ## When two names are the same
 Operators log by ear, and registers are often in bare capitals. So in deciding `vessels_own` and `unchanged`, the check ignores these, wherever they stand in a name or a call sign:
@@ -187,26 +200,30 @@ Operators log by ear, and registers are often in bare capitals. So in deciding `
 
 "Sea-Otter" is "SEA OTTER", "MABC 7" is "MABC7", and "Νίκος" is "ΝΙΚΟΣ". A real station that differs from the vessel only in those ways is refused too. A blank is nobody's name.
 
-Nothing else is ignored, so "ø" isn't "o", "2" isn't "II", and a vessel that's respelled like that can pass as its own relay. The vessel's fields, and the match with the station's register entry, are always compared character for character.
+Apart from a [spelled call sign](#spelled-call-signs), nothing else is ignored, so "ø" isn't "o", "2" isn't "II", and a vessel that's respelled like that can pass as its own relay. The vessel's fields, and the match with the station's register entry, ignore none of those things.
 
 NOTES.md has the finer rules, including those for Turkish and Greek capitals.
 
 ## What's proved
 **The check** (proved.stet, mayday.stet). These hold for any two messages and any contents of the two registers, with lookups that just return a register's entry.
 - A relay passes exactly when its vessel's fields are the original's, character for character and in the same order, and its station's name and call sign are given, match the station's entry, and are neither the vessel's own nor those of the original's sender.
+- An entry confirms a station call sign exactly when that's the entry's, or spells the entry's. It only confirms a name that's the entry's.
+- Even if it's spelled, a relay never passes when its entry's call sign is one that the original gave, for the vessel or for its sender.
 - If one of the vessel's fields differs, the check fails and names that field.
 - Each of the vessel's fields is reported as dropped, added or altered exactly when it was. None gets a station's fault.
 - Two of the vessel's fields are reported as reordered exactly when the relay gives them in another order. If it also gives one more or less often, that only counts when all of one came before all of the other, and now comes after.
 - The station's name and call sign each get just the faults in the table above that apply. One that's missing gets no other.
 - Every report has one line for each field, with all the values that each message gave for it, in order. `Entry(field, value)` keeps a value just as it was given.
 
-A blank is never looked up. If the registers fail for some keys, `check` fails exactly when it needs one of those, and the failure is that register's. It needs each identity number in the original that isn't blank, and the relay's first station call sign that isn't.
+A blank is never looked up. If the registers fail for some keys, `check` fails exactly when it needs one of those, and the failure is that register's. It needs each identity number in the original that isn't blank, and the relay's first station call sign that isn't. If that isn't listed, it needs what that spells. It also needs any call sign in the original that spells one that sounds like the entry's.
+
+**Spelling** (spelling.stet). A call sign spells something exactly when it's two or more words, all from the list above, and then it spells just their letters and digits, in order. Dividing it into words is only tested.
 
 **The printed report** (report.stet, difference.stet). These hold for any report.
 - The first line is `PASS` exactly when no field has a fault. Otherwise it's `FAIL:` and just the fields that have one.
 - One line follows for each field, and nothing else. No value can put a line feed in it.
 - A line quotes every original value of a field that was dropped or altered. It quotes every relayed value too, unless the field's only faults are `dropped`, `missing` or `reordered`.
-- For an `altered` or `differs_from_register` fault, a difference is found exactly when some pair of values differs, and the line has the words for it. It's in the first such pair, whose values agree before that character and differ at it. Putting it into words is only tested.
+- For an `altered` or `differs_from_register` fault, a difference is found exactly when some pair of values differs, and the line has the words for it. The exception is a station call sign, where a right spelling doesn't count, and none is found if the first wrong value is spelled. The difference is in the first pair that counts, whose values agree before that character and differ at it. Putting it into words is only tested.
 
 **Reading a transcript** (mayday.stet, transcript.stet, clauses.stet). These hold for any transcript that isn't refused.
 - Each value is exactly the transcript's text at the place given, and isn't empty. Values come in order without overlapping.
@@ -220,10 +237,11 @@ The proofs are about calls that return, so they don't cover running out of memor
 - Lookups that read through a port, or that match a key loosely.
 - That case, spaces, punctuation, accents and characters that aren't drawn don't make a station sound different, and that adding any other character does. Every character that Unicode defines is tried.
 - That a blank detail is missing.
+- That white space parts the words of a spelling, and nothing else does. Every character up to U+FFFF is tried.
 - The order of a line's faults, and that none is listed twice.
 - The words of a printed line, the fields' labels, and the order of the values that it quotes.
 - That a quoted value reads back whole, and that control and invisible characters are spelled out.
 - The words that point to a difference, including their numbers and where they stand in the line, and that the two sides never print alike. Every character is printed and read back.
 - Which field a transcript's words go to, where each value starts and ends, that repeats are left out, and when a transcript is refused. The reader is compared with a slow model of the rules (tests/reading_model.tests), on drawn transcripts and on every run of three from a list of phrases.
 - That transcripts of several megabytes are read (test/large_transcript.stet). Five take about a second together, but the test doesn't time them.
-- That two messages of half a million entries are checked and printed (test/large.stet). It takes about two seconds, but the test doesn't time it.
+- That two messages of half a million entries are checked and printed (test/large.stet). It takes about two seconds, but the test doesn't time it. The same goes for 400,000 spelled call signs and one of a million words (test/large_spelled.stet), which take about one.
