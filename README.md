@@ -205,17 +205,20 @@ Apart from a [spelled call sign](#spelled-call-signs), nothing else is ignored, 
 NOTES.md has the finer rules, including those for Turkish and Greek capitals.
 
 ## What's proved
-**The check** (proved.stet, mayday.stet). These hold for any two messages and any contents of the two registers, with lookups that just return a register's entry.
+**The check** (proved.stet, mayday.stet). These hold for any two messages and any contents of the two registers, with lookups that just return a register's entry. They're about a message's fields, and which field a transcript's words go to is only tested.
 - A relay passes exactly when its vessel's fields are the original's, character for character and in the same order, and its station's name and call sign are given, match the station's entry, and are neither the vessel's own nor those of the original's sender.
 - An entry confirms a station call sign exactly when that's the entry's, or spells the entry's. It only confirms a name that's the entry's.
-- Even if it's spelled, a relay never passes when its entry's call sign is one that the original gave, for the vessel or for its sender.
+- A relay never passes if the original gives the station's listed call sign as the vessel's or its sender's, even if the relay spells it. The same goes if the original spells it, unless those very words are listed as a call sign.
 - If one of the vessel's fields differs, the check fails and names that field.
 - Each of the vessel's fields is reported as dropped, added or altered exactly when it was. None gets a station's fault.
-- Two of the vessel's fields are reported as reordered exactly when the relay gives them in another order. If it also gives one more or less often, that only counts when all of one came before all of the other, and now comes after.
-- The station's name and call sign each get just the faults in the table above that apply. One that's missing gets no other.
+- Two of the vessel's fields are reported as reordered exactly when the relay gives them in another order. If it also gives either one more or less often, only an outright swap counts: all of one came before all of the other, and now comes after.
+- The station's name and call sign each get the faults in the table above that apply, and one that's missing gets no other. They get no more than those, with one exception: if the original spells the station's call sign, it can get both `vessels_own` and `unchanged` where only one applies (see REVIEWS.md).
 - Every report has one line for each field, with all the values that each message gave for it, in order. `Entry(field, value)` keeps a value just as it was given.
 
-A blank is never looked up. If the registers fail for some keys, `check` fails exactly when it needs one of those, and the failure is that register's. It needs each identity number in the original that isn't blank, and the relay's first station call sign that isn't. If that isn't listed, it needs what that spells. It also needs any call sign in the original that spells one that sounds like the entry's.
+**The lookups** (proved.stet). A blank is never looked up. `check` fails exactly when one of these lookups does, with that register's failure:
+- each identity number in the original;
+- the relay's first station call sign that isn't blank and, if that isn't listed, what it spells;
+- each call sign in the original that spells the station's listed one, or spells one that sounds the same.
 
 **Spelling** (spelling.stet). A call sign spells something exactly when it's two or more words, all from the list above, and then it spells just their letters and digits, in order. Dividing it into words is only tested.
 
@@ -223,14 +226,17 @@ A blank is never looked up. If the registers fail for some keys, `check` fails e
 - The first line is `PASS` exactly when no field has a fault. Otherwise it's `FAIL:` and just the fields that have one.
 - One line follows for each field, and nothing else. No value can put a line feed in it.
 - A line quotes every original value of a field that was dropped or altered. It quotes every relayed value too, unless the field's only faults are `dropped`, `missing` or `reordered`.
-- For an `altered` or `differs_from_register` fault, a difference is found exactly when some pair of values differs, and the line has the words for it. The exception is a station call sign, where a right spelling doesn't count, and none is found if the first wrong value is spelled. The difference is in the first pair that counts, whose values agree before that character and differ at it. Putting it into words is only tested.
+- For an `altered` or `differs_from_register` fault, the difference that's found is the first character that differs, in the first pair of values that differ. None is found if no pair differs.
+- For a station call sign, a right spelling isn't a difference, and none is found if the first wrong value is spelled.
+
+How a line writes out a quoted value or a difference is only tested.
 
 **Reading a transcript** (mayday.stet, transcript.stet, clauses.stet). These hold for any transcript that isn't refused.
 - Each value is exactly the transcript's text at the place given, and isn't empty. Values come in order without overlapping.
-- No word is lost. Every character but the spaces and the marks that end clauses is in a word. Each word is inside a value, inside a whole cue or skipped phrase (counting MMSI with nine digits), or inside a later copy of a name, call sign or identity number that was kept. That such words are only left out where the rules say is only tested.
+- No word is lost. Outside the values there are only spaces, marks that end clauses, cues, phrases that can be skipped (including MMSI with nine digits), and repeats of a name, call sign or identity number that was kept. The proof allows those to be left out anywhere, so it's only tested that a vessel's MMSI, say, is kept outside a relay's heading.
 - `message()` has just the values' fields and texts, in order.
 
-The proofs are about calls that return, so they don't cover running out of memory. They take Stet's word for what's blank, and which names sound alike (names.stet) is only tested.
+The proofs are about calls that return, so they don't cover running out of memory. They take Stet's word for what's blank. The rule for [when two names are the same](#when-two-names-are-the-same) (names.stet) is only tested, apart from exact copies.
 
 ## What's only tested
 - **That a lookup can't change anything.** The compiler refuses one that would change a message, a register that it captures, a file or anything behind a port, and test/misuse.sh checks that it still does for each lookup. The compiler takes a host's word that an operation marked `readonly` only reads.
