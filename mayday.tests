@@ -557,6 +557,41 @@ test "a relay of a relay has to replace the earlier station's details" {
     == [(:station_name, :differs_from_register("Falmouth Coastguard")), (:station_name, :unchanged)]
 }
 
+fn last_two_lines(original: Str, relay: Str) -> (Bool, List<Text>) {
+  found = check_relay(read_transcript(original).message(), read_transcript(relay).message())
+  (found.passes(), "{found}".lines().last_items(2).map(line => copy line))
+}
+
+test "words that run on into the call sign of the original's sender are shown" {
+  (passes, lines) = last_two_lines(
+    "Mayday relay, this is Kittiwake, call sign MDEF2. Yacht Sea Otter is sinking. "
+      + "Position 50 06 N",
+    "Mayday relay, this is Falmouth Coastguard, call sign GKF. Position 50 06 N",
+  )
+
+  expect passes
+  expect lines == [
+    `  station name: ok, "Falmouth Coastguard"; the original has "Kittiwake"`,
+    `  station call sign: ok, "GKF"; the original has "MDEF2. Yacht Sea Otter is sinking"`,
+  ]
+}
+
+test "words that run on into the sender's name are shown, whatever that detail's faults" {
+  (heading, state) =
+    each(("this is Falmouth Coastguard, ", `ok, "Falmouth Coastguard"`), ("", "missing"))
+
+  (passes, lines) = last_two_lines(
+    "Mayday relay, this is Kittiwake, Sea Otter sinking, 4 aboard",
+    "Mayday relay, {heading}call sign GKF",
+  )
+
+  expect passes == (state != "missing")
+  expect lines == [
+    "  station name: {state}" + `; the original has "Kittiwake", "Sea Otter sinking", "4 aboard"`,
+    `  station call sign: ok, "GKF"`,
+  ]
+}
+
 data RegisterDown {}
 data ListDown {}
 
