@@ -1,6 +1,7 @@
 // This file is only here for its proofs. A function that takes closures is proved for those that
 // it's given, so this gives `check` lookups into any two registers whatever.
 import ./mayday { Entry, Field, Report, Station, Vessel }
+import ./report { quoted }
 import ./rules {
   entry_for, filled_in, forms_of_call_sign, given, is_about_vessel, is_as_listed,
   is_right_call_sign, is_right_name, judges_call_sign, judges_name, overlaps, spelled_in_original,
@@ -103,6 +104,27 @@ pub fn check_station_against(
   claim judges_call_sign(result.faults(:station_call_sign), original, relay, found, listed, others)
 
   mayday.check(original, relay, number => vessels.get(number), call_sign => stations.get(call_sign))
+}
+
+// An operator who's shown a pass is also shown all that was said, even what wasn't compared.
+pub fn print_against(
+  original: [Entry],
+  relay: [Entry],
+  vessels: Map<Text, Vessel>,
+  stations: Map<Text, Station>,
+) -> Text {
+  claim if result.starts_with("PASS") {
+    (every entry in original { result.contains(quoted(entry.value)) })
+      and every entry in relay { result.contains(quoted(entry.value)) }
+  }
+
+  found = mayday.check(
+    original,
+    relay,
+    number => vessels.get(number),
+    call_sign => stations.get(call_sign),
+  )
+  "{found}"
 }
 
 pub type Outage = vessel_register | station_list

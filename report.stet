@@ -2,6 +2,7 @@
 import unicode
 import ./difference { Difference }
 import ./message { Field }
+import ./rules { is_about_vessel }
 import ./text_lemmas { split_undoes_join }
 
 pub type Fault =
@@ -60,6 +61,7 @@ pub fn Report.failed_fields(self) -> List<Field> {
 pub Report is Shown {
   fn text(self) -> Text {
     claim result.bytes.parts('\n') == [verdict_of(self)] + @lines.map(line => "  {line}".bytes)
+    claim every line in @lines { result.contains("{line}") }
 
     // An operator who only reads the first word is never told that a faulty relay is right.
     claim result.starts_with("PASS") == every line in @lines { line.faults.is_empty() }
@@ -87,7 +89,7 @@ pub Line is Shown {
     claim not result.has('\n')
 
     // Nothing that was lost from the call, or put into it, is hidden from the operator.
-    claim if @faults.has(:dropped) or @faults.has(:altered) {
+    claim if @faults.has(:dropped) or @faults.has(:altered) or not is_about_vessel(@field) {
       every value in @original { result.contains(quoted(value)) }
     }
 
@@ -170,7 +172,7 @@ fn quoted_list(values: [Text]) -> Text {
 }
 
 // Escapes what could forge a line of the report, and what a reader couldn't see was different.
-fn quoted(value: Str) -> Text {
+pub fn quoted(value: Str) -> Text {
   claim not result.has('\n')
 
   var out = "\""
