@@ -13,7 +13,7 @@
 6. Every report has one line for each field, with every value that each message gave for it.
 7. A lookup can't change a record or a message.
 8. A printed report starts with PASS only if no field has a fault, and no value can forge a line of it.
-9. A printed line quotes every value of a field that was dropped, added or altered.
+9. A printed line quotes every value of a field that was dropped, added or altered. A printed report that passes quotes every value of both messages.
 10. When a line points to a character, the two values agree before it and differ at it, and the two sides never print alike.
 11. Each value that's read from a transcript is exactly its text at the place given, and values come in order without overlapping.
 12. No word of a transcript is lost. Outside the values there are only spaces, marks that end clauses, cues, skipped words and repeats that are left out.
@@ -28,6 +28,7 @@
 - Among repeats that don't pair off, only an outright swap is a move. If "name, position, name" is relayed as "name, name, position, position", the position is altered, and nothing is reordered.
 - The station's details may stand anywhere in the relay, and may be repeated if each copy is right. The first call sign that isn't blank is the one that's looked up.
 - A blank station name or call sign counts as missing. Any other blank value is compared like the rest, but no blank makes a station count as the vessel or as the original's sender.
+- A line shows what the original has for a station's detail even if that's blank.
 - A name that's all punctuation or accents isn't blank, and sounds the same as any other such name. A station "..." can't relay for a vessel "?".
 - So that Turkish capitals don't count either, i, ı, I and İ all sound the same. A station "Kir" can't relay for a vessel "Kır".
 - The Greek iota subscript (U+0345) is an accent, but in capitals it's the letter Ι. So a name sounds the same with all its subscripts dropped, or with all of them written as letters, though not with some of each. Neither "ΘΡΑΚΗ" nor "ΘΡΑΙΚΗ" can relay for "Θρᾴκη", but they can for each other.

@@ -165,6 +165,7 @@ A cue that begins the words may end in a colon. The value is the words without t
 These rules can't fit every call, and the reader doesn't guess further. So show the operator what was read.
 - **Only the cues above are known.** "Callsign MABC7" and "Our position is 50 N" have none. A cue is taken at its word, so "We are 2 miles off" is the nature of distress.
 - **Words with no cue join what came before.** `Mayday Tern. Taking water` gives the name "Tern. Taking water", and with a comma it gives two names. `Tern Tern Tern` is one name, and `call sign MABC7, MABC7` is one call sign. The check then knows the vessel by the wrong words, so the vessel could pass as its own relay, unless the register finds it by its identity number.
+- **Words that run on into the original's sender aren't compared.** If the original is `Mayday relay, this is Kittiwake, call sign MDEF2. Yacht Sea Otter is sinking`, its second sentence is part of Kittiwake's call sign, and a relay that leaves it out passes. The printed report shows such words on the line for the station's name or call sign, after `the original has`, so read those lines even on a pass.
 - **A name that starts like a cue is read as one,** except just after THIS IS or RECEIVED FROM. `Mayday I Am Legend` gives the nature of distress "Legend".
 - **A heading takes every THIS IS and CALL SIGN for the station's,** and every MMSI of nine digits too, even if it's the vessel's. The station's number is never checked. If it's written with spaces, it's read as the vessel's.
 - **What's outside the values isn't compared.** "I am sinking" may be relayed as "We are sinking", and a name may be repeated more or less often. A full stop at a value's end is lost, as in "Tern Jr.".
@@ -183,6 +184,8 @@ These rules can't fit every call, and the reader doesn't guess further. So show 
 | `differs_from_register(text)` | station | The station's entry has that text instead |
 | `vessels_own` | station | It's the distressed vessel's, by the original or by the vessel register |
 | `unchanged` | station | It's that of the original's sender |
+
+If the original gives a station name or a station call sign, that detail's printed line ends with all those values, whatever its faults, as in `station name: ok, "Falmouth Coastguard"; the original has "Kittiwake"`.
 
 The words of an `altered` or `differs_from_register` fault are followed by the first difference, as in `(character 2: "\u{0410}" instead of "A")`.
 - The relay's character comes first, and then the original's or the register's. Characters are Unicode code points, counted from 1.
@@ -213,6 +216,7 @@ NOTES.md has the finer rules, including those for Turkish and Greek capitals.
 - Each of the vessel's fields is reported as dropped, added or altered exactly when it was. None gets a station's fault.
 - Two of the vessel's fields are reported as reordered exactly when the relay gives them in another order. If it also gives either one more or less often, only an outright swap counts: all of one came before all of the other, and now comes after.
 - The station's name and call sign each get the faults in the table above that apply, and one that's missing gets no other. They get no more than those, with one exception: if the original spells the station's call sign, it can get both `vessels_own` and `unchanged` where only one applies (see REVIEWS.md).
+- A printed report that passes quotes every value of both messages.
 - Every report has one line for each field, with all the values that each message gave for it, in order. `Entry(field, value)` keeps a value just as it was given.
 
 **The lookups** (proved.stet). A blank is never looked up. `check` fails exactly when one of these lookups does, with that register's failure:
@@ -225,7 +229,7 @@ NOTES.md has the finer rules, including those for Turkish and Greek capitals.
 **The printed report** (report.stet, difference.stet). These hold for any report.
 - The first line is `PASS` exactly when no field has a fault. Otherwise it's `FAIL:` and just the fields that have one.
 - One line follows for each field, and nothing else. No value can put a line feed in it.
-- A line quotes every original value of a field that was dropped or altered. It quotes every relayed value too, unless the field's only faults are `dropped`, `missing` or `reordered`.
+- A line quotes every original value of a field that was dropped or altered, and of the station's name and call sign. It quotes every relayed value too, unless the field's only faults are `dropped`, `missing` or `reordered`.
 - For an `altered` or `differs_from_register` fault, the difference that's found is the first character that differs, in the first pair of values that differ. None is found if no pair differs.
 - For a station call sign, a right spelling isn't a difference, and none is found if the first wrong value is spelled.
 

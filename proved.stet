@@ -124,7 +124,47 @@ pub fn print_against(
     number => vessels.get(number),
     call_sign => stations.get(call_sign),
   )
-  "{found}"
+  text = "{found}"
+  prove if text.starts_with("PASS") {
+    every line in found.lines { line.faults.is_empty() }
+  }
+
+  prove if text.starts_with("PASS") {
+    every line in found.lines {
+      if is_about_vessel(line.field) { line.original == line.relayed }
+    }
+  }
+
+  prove if text.starts_with("PASS") {
+    every line in found.lines {
+      every value in line.relayed { text.contains(quoted(value)) }
+    }
+  }
+
+  prove if text.starts_with("PASS") {
+    every line in found.lines {
+      every value in line.original { text.contains(quoted(value)) }
+    }
+  }
+
+  proof lines_have_every_value(found, original, relay)
+  text
+}
+
+proof fn lines_have_every_value(found: Report, original: [Entry], relay: [Entry]) {
+  require every line in found.lines {
+    line.original == given(original, line.field) and line.relayed == given(relay, line.field)
+  }
+
+  claim every entry in original { found.lines[Int(entry.field)].original.has(entry.value) } by {
+    prove found.lines[Int(entry.field)].field == entry.field
+    prove given(original, entry.field).has(entry.value)
+  }
+
+  claim every entry in relay { found.lines[Int(entry.field)].relayed.has(entry.value) } by {
+    prove found.lines[Int(entry.field)].field == entry.field
+    prove given(relay, entry.field).has(entry.value)
+  }
 }
 
 pub type Outage = vessel_register | station_list

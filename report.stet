@@ -100,12 +100,18 @@ pub Line is Shown {
     // The operator is shown where to look, even if two values look the same.
     claim every fault in @faults { @shows_difference(result, fault) }
 
-    if @faults.is_empty() {
-      state = if @relayed.is_empty() { "not given" } else { "ok, {quoted_list(@relayed)}" }
-      return "{@field.label}: {state}"
+    state = if not @faults.is_empty() {
+      @faults.map(fault => @explain(fault)).join("; ")
+    } else if @relayed.is_empty() {
+      "not given"
+    } else {
+      "ok, {quoted_list(@relayed)}"
     }
 
-    "{@field.label}: {@faults.map(fault => @explain(fault)).join("; ")}"
+    if @field.is_verbatim or @original.is_empty() { return "{@field.label}: {state}" }
+
+    // The original's sender isn't relayed, and the vessel's words may have run on into its details.
+    "{@field.label}: {state}; the original has {quoted_list(@original)}"
   }
 }
 

@@ -31,6 +31,7 @@ test "whichever fields fail, the verdict names just those, and every field's lin
     for field in Field.all {
       state = if failed.has(field) { `"A" was dropped` } else { `ok, "A"` }
       expected.add("\n  {labels[Int(field)]}: {state}")
+      if field is :station_name | :station_call_sign { expected.add(`; the original has "A"`) }
     }
 
     expect "{found}" == expected
@@ -56,7 +57,18 @@ test "a line says what's wrong with a station's detail" {
     (:unchanged, `"B" was left unchanged from the original`),
   )
 
-  expect shown(:station_name, ["A"], ["B"], [fault]) == "station name: {words}"
+  expect shown(:station_name, [], ["B"], [fault]) == "station name: {words}"
+  expect shown(:station_name, ["A"], ["B"], [fault])
+    == "station name: {words}; the original has \"A\""
+}
+
+test "a detail's line ends with all that the original gave for it, even a blank" {
+  expect shown(:station_call_sign, ["B", "", "A\n", "B"], ["C"], [])
+    == `station call sign: ok, "C"; the original has "B", "", "A\u{000a}", "B"`
+
+  expect shown(:station_name, [""], ["C"], [:no_register_entry, :vessels_own])
+    == `station name: no register entry confirms "C"; "C" is the distressed vessel's own; `
+      + `the original has ""`
 }
 
 test "a line quotes every value of a field that's repeated, in order" {
@@ -185,9 +197,10 @@ test "a detail's line points to the first difference from the register, wherever
   listed = start + listed_end
   relayed = List.filled(right_copies, listed) + [start + relayed_end] + later
   number = if relayed.size == 1 { "" } else { "value {Int(right_copies) + 1}, " }
+  sender = if previous.is_empty() { "" } else { "; the original has {quoted_list(previous)}" }
   expect shown(:station_name, previous, relayed, [:differs_from_register(listed)])
     == "station name: {quoted_list(relayed)} should be {quoted(listed)} "
-      + "({number}character {start.char_count() + 1}: {sides})"
+      + "({number}character {start.char_count() + 1}: {sides}){sender}"
 }
 
 test "a line points to nothing if only the number of values differs" (

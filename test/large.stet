@@ -31,7 +31,11 @@ fn main() -> u8 {
     and lines[4].ends_with(`"said 49999", "the last word"`)
     and lines[4].count(`"said `) == 2 * copies
     and lines[8].ends_with(`(value 50001, character 1000001: "2" instead of "1")`)
-    and lines[9].ends_with(`(value 50001, character 3: "G" instead of "F")`)
+    and lines[9].contains(
+      `(value 50001, character 3: "G" instead of "F"); the original has "said 0"`
+    )
+    and lines[9].ends_with(`"said 49999"`)
+    and lines[9].count(`"said `) == copies
 
   if not is_right {
     Log.line("the report is wrong, and starts with {text.first_bytes(80)}")
