@@ -43,3 +43,12 @@ test "a call sign that the original spells is unchanged, even if it isn't the en
   expect check_sender(original, "Falmouth Coastguard", ["MDEF2"]).faults(:station_call_sign)
     == [:no_register_entry, :unchanged]
 }
+
+test "a former call sign isn't the one that the original spells" {
+  (field, ending): (Field, Str) =
+    each((:station_call_sign, `; the original has "Golf Kilo Foxtrot"`), (:call_sign, ""))
+
+  expect last_line(check_sender([Entry(field, "Golf Kilo Foxtrot")], "Falmouth Coastguard", [
+    "GKX",
+  ])) == `  station call sign: "GKX" should be "GKF" (character 3: "X" instead of "F")` + ending
+}
