@@ -52,3 +52,17 @@ test "a former call sign isn't the one that the original spells" {
     "GKX",
   ])) == `  station call sign: "GKX" should be "GKF" (character 3: "X" instead of "F")` + ending
 }
+
+test "the vessel's call sign and the sender's are judged apart, even if they sound the same" {
+  (sender, vessel, faults): (Str, Str, List<Fault>) = each(
+    ("India Juliet", "india juliet", [:vessels_own]),
+    ("INDIA JULIET", "India Juliet", [:unchanged]),
+    ("India Juliet", "MABC7", []),
+  )
+
+  found =
+    check_sender([Entry(:station_call_sign, sender), Entry(:call_sign, vessel)], "Petrel", ["IJ"])
+
+  expect found.faults(:station_call_sign) == faults
+  expect found.passes() == faults.is_empty()
+}
