@@ -4,8 +4,8 @@ import ./mayday { Entry, Field, Report, Station, Vessel }
 import ./report { quoted }
 import ./rules {
   entry_for, filled_in, forms_of_call_sign, given, is_about_vessel, is_as_listed,
-  is_right_call_sign, is_right_name, judges_call_sign, judges_name, overlaps, spelled_in_original,
-  vessel_part,
+  is_right_call_sign, is_right_name, is_stations, judges_call_sign, judges_name, meant_in_relay,
+  overlaps, spelled_in_original, vessel_part,
 }
 import ./spelling { spelled_by }
 
@@ -102,6 +102,25 @@ pub fn check_station_against(
   spec others = spelled_in_original(original, listed).filter_map(words => stations.get(words))
   claim judges_name(result.faults(:station_name), original, relay, found, listed)
   claim judges_call_sign(result.faults(:station_call_sign), original, relay, found, listed, others)
+
+  mayday.check(original, relay, number => vessels.get(number), call_sign => stations.get(call_sign))
+}
+
+// A trainee is marked for a call sign that's someone else's, and only for whose it is.
+pub fn check_call_sign_against(
+  original: [Entry],
+  relay: [Entry],
+  vessels: Map<Text, Vessel>,
+  stations: Map<Text, Station>,
+) -> Report {
+  spec found = filled_in(original, :identity_number).filter_map(number => vessels.get(number))
+  spec heard = given(relay, :station_call_sign) + meant_in_relay(relay, entry_for(relay, stations))
+  claim result.faults(:station_call_sign).has(:vessels_own)
+    == ((any theirs in given(original, :call_sign) { is_stations(theirs, relay, stations) })
+      or any own in found { overlaps(heard, [own.call_sign]) })
+
+  claim result.faults(:station_call_sign).has(:unchanged)
+    == any theirs in given(original, :station_call_sign) { is_stations(theirs, relay, stations) }
 
   mayday.check(original, relay, number => vessels.get(number), call_sign => stations.get(call_sign))
 }

@@ -157,6 +157,28 @@ pub spec fn spelled_in_relay(relay: [Entry], listed: Station?) -> [Text] {
   if is_spelled { [entry.call_sign] } else { [] }
 }
 
+// What each of a relay's station call signs stands for. A spelling only stands for its letters if
+// they're the entry's.
+pub spec fn meant_in_relay(relay: [Entry], listed: Station?) -> [Text] {
+  opaque
+
+  claim every call_sign in result { call_sign.size <= Size.max_items() }
+
+  given(relay, :station_call_sign).map(value => {
+    if listed is some(entry) and spells(value, entry.call_sign) { entry.call_sign } else { value }
+  })
+}
+
+// Whether one call sign in the original, taken by itself, is the relaying station's. Words that are
+// exactly a listed call sign stand only for that station.
+pub spec fn is_stations(theirs: Text, relay: [Entry], stations: Map<Text, Station>) -> Bool {
+  meant = meant_in_relay(relay, entry_for(relay, stations))
+  overlaps(given(relay, :station_call_sign) + meant, [theirs])
+    or (spelled_by(theirs) is some(spelled)
+      and overlaps([spelled], meant)
+      and stations.get(theirs)?.call_sign != theirs)
+}
+
 // Whether some words spell a call sign that sounds like this one.
 pub spec fn is_spelling_like(words: Str, call_sign: Text) -> Bool {
   opaque

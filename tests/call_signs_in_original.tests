@@ -66,3 +66,51 @@ test "the vessel's call sign and the sender's are judged apart, even if they sou
   expect found.faults(:station_call_sign) == faults
   expect found.passes() == faults.is_empty()
 }
+
+// Call signs as they might be logged. `sound` is what's left of one without case, spaces and
+// punctuation. The last two columns are what it stands for in the original, and what it spells in a
+// relay.
+table Logged       | text: Str           | sound: Str        | in_original: Str | in_relay: Str? {
+  falmouth         | "GKF"               | "GKF"             | "GKF"            | none
+  dotted           | "g.k.f."            | "GKF"             | "GKF"            | none
+  falmouth_spelled | "Golf Kilo Foxtrot" | "GOLFKILOFOXTROT" | "GKF"            | "GKF"
+  former           | "GKX"               | "GKX"             | "GKX"            | none
+  former_spelled   | "Golf Kilo X-ray"   | "GOLFKILOXRAY"    | "GKX"            | "GKX"
+  unlisted         | "MD"                | "MD"              | "MD"             | none
+  unlisted_spelled | "Mike Delta"        | "MIKEDELTA"       | "MD"             | "MD"
+  petrel           | "IJ"                | "IJ"              | "IJ"             | none
+  petrel_spelled   | "India Juliett"     | "INDIAJULIETT"    | "IJ"             | "IJ"
+  helicopter       | "India Juliet"      | "INDIAJULIET"     | "INDIAJULIET"    | "IJ"
+  like_helicopter  | "india juliet"      | "INDIAJULIET"     | "IJ"             | "IJ"
+}
+
+// The ticket's rule for one call sign in the original, with none of the package's code.
+fn is_given_in(relayed: [Logged], theirs: Logged) -> Bool {
+  entry = listed_station(relayed[0].text) else listed_station(relayed[0].in_relay else "")
+  relayed.any(ours => {
+    meant = if entry is some(found) and ours.in_relay == found.call_sign {
+      found.call_sign[..]
+    } else {
+      ours.sound
+    }
+
+    ours.sound == theirs.sound or meant == theirs.in_original
+  })
+}
+
+test "a call sign is the vessel's, or unchanged, exactly when a plain model says so" {
+  vessel = each(Logged.all)
+  first = each(Logged.all)
+  for sender in Logged.all {
+    for second in Logged.all {
+      original: List<Entry> = [
+        Entry(:station_call_sign, sender.text),
+        Entry(:call_sign, vessel.text),
+      ]
+      faults =
+        check_sender(original, "Petrel", [first.text, second.text]).faults(:station_call_sign)
+      expect faults.has(:vessels_own) == is_given_in([first, second], vessel)
+      expect faults.has(:unchanged) == is_given_in([first, second], sender)
+    }
+  }
+}
