@@ -1,14 +1,10 @@
 # Notes
 
-## Open questions
-- Should a spelled call sign count as the vessel's own, or as left unchanged? Taken alone, the rules for spelling would let "Mike Alfa Bravo Charlie Seven" relay for "MABC7". For now rule 4 outranks them, whichever message does the spelling.
-- May the station list be asked about a call sign in the original? "India Juliet" there could be the station "IJ", which rule 4 refuses, or another that's listed as words, for which rule 5 lets "IJ" relay. For now the list is asked, but only about a call sign that spells the relaying station's.
-
 ## Rules that must always hold
 1. A relay never passes if the vessel's name, call sign, identity number, position or persons on board differs from the original by even one character, even if it's only spelled out, and the report names the field.
 2. Whatever was dropped, added, altered or reordered is reported. Another slip never hides that two fields were swapped outright.
 3. A relay never passes unless it gives the relaying station's name and call sign. The name has to be just as the register has it. An entry confirms a call sign only if that's exactly the entry's, or spells exactly the entry's.
-4. A relay never passes if the station's name or call sign is the distressed vessel's own, or was left as it was in the original, even if it differs in case, spaces, punctuation or accents, or one message spells the call sign out. The owner accepts the limits below on iota subscripts and on values that run on.
+4. A relay never passes if the station's name or call sign is the distressed vessel's own, or was left as it was in the original, even if it differs in case, spaces, punctuation or accents, or the call sign is spelled out. Spelling is no disguise, whichever message spells. The owner accepts the limits below on iota subscripts and on values that run on.
 5. A faithful relay from a registered station that's distinct from the vessel and the original's sender passes.
 6. Every report has one line for each field, with every value that each message gave for it.
 7. A lookup can't change a record or a message.
@@ -17,6 +13,8 @@
 10. When a line points to a character, the two values agree before it and differ at it, and the two sides never print alike.
 11. Each value that's read from a transcript is exactly its text at the place given, and values come in order without overlapping.
 12. No word of a transcript is lost. Outside the values there are only spaces, marks that end clauses, cues, skipped words and repeats that are left out.
+13. A station's call sign gets `vessels_own` exactly when it's the vessel's, and `unchanged` exactly when it's that of the original's sender. Each call sign in the original is judged by itself, whether or not the relaying station is listed.
+14. The station list is only asked about a call sign in the original if that spells the relaying station's, as the relay gives it or as it's listed, or spells one that sounds the same.
 
 ## Other rules
 - A field that neither message has is reported as "not given", and doesn't fail the relay, even if the original is empty.
@@ -38,8 +36,10 @@
 - The station is looked up by its call sign as logged. Only if that finds nothing, and the call sign is spelled, is what it spells looked up.
 - A line points to the first station call sign that doesn't match the entry, unless that one is spelled. Names are never read as spelled.
 - Nor is a call sign in either register. An entry "India Juliet" confirms neither "IJ" nor "India Juliett", and that station can relay for a vessel "IJ".
-- A spelled call sign in the original stands for what it spells, unless the station list has exactly those words as a call sign. That holds for the vessel's too.
+- A spelled call sign in the original stands for what it spells, unless looking up those words finds an entry with exactly that call sign. That holds for the vessel's too.
+- A call sign that the relay never gives isn't the station's, even if it's the entry's. If the former call sign "GKX" finds the entry "GKF", an original that gives or spells GKF earns the station no fault.
 - A spelling in the relay only counts as the vessel's or the last sender's call sign if it spells the entry's, or sounds like theirs as it's logged. Any other fails just for not matching an entry.
+- If a spelling in the relay spells the entry's call sign, the original's spellings are compared with that, and not with the words. So "Two One", listed as "21", can relay for a vessel that spells TWOONE.
 
 ### Transcripts
 - Words with no cue that open a line are other information, even if the line before ends with a name and a comma.

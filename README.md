@@ -70,7 +70,7 @@ No other spelling is known. "Golf K Foxtrot", "Golf-Kilo-Foxtrot", "Golf, Kilo, 
 
 `find_station` is given the call sign as it was logged, since some stations are listed as words. If that finds nothing and the call sign is spelled, it's given what that spells. Each station call sign in the relay has to be exactly the entry's, or spell exactly that, and the report quotes it as it was logged. The station's name still has to be just as it's listed, and the vessel's call sign just as the vessel gave it.
 
-Spelling is no disguise. A station listed as "MABC7" can't relay for a vessel or a sender with that call sign, whichever message spells it. If it's the original that does, `find_station` is also given those words, in case they're another station's call sign. So "IJ" can relay for "India Juliet" if both are listed.
+Spelling is no disguise. A station listed as "MABC7" can't relay for a vessel or a sender with that call sign, whichever message spells it. If the original spells a call sign that the relay gives as its own, listed or not, `find_station` is also given those words, in case they're another station's call sign. So "IJ" can relay for "India Juliet" if both are listed. A spelling in the relay stands for its letters only if they're the entry's.
 
 ## Transcripts
 `read_transcript` reads the words that were logged for a call or a relay. This is demo/transcripts.stet:
@@ -215,14 +215,15 @@ NOTES.md has the finer rules, including those for Turkish and Greek capitals.
 - If one of the vessel's fields differs, the check fails and names that field.
 - Each of the vessel's fields is reported as dropped, added or altered exactly when it was. None gets a station's fault.
 - Two of the vessel's fields are reported as reordered exactly when the relay gives them in another order. If it also gives either one more or less often, only an outright swap counts: all of one came before all of the other, and now comes after.
-- The station's name and call sign each get the faults in the table above that apply, and one that's missing gets no other. They get no more than those, with one exception: if the original spells the station's call sign, it can get both `vessels_own` and `unchanged` where only one applies (see REVIEWS.md).
+- The station's name and call sign each get just the faults in the table above that apply, and one that's missing gets no other.
+- The call sign gets `vessels_own` exactly when it's the vessel's, and `unchanged` exactly when it's that of the original's sender. Each call sign in the original is judged by itself, whether or not the station is listed.
 - A printed report that passes quotes every value of both messages.
 - Every report has one line for each field, with all the values that each message gave for it, in order. `Entry(field, value)` keeps a value just as it was given.
 
 **The lookups** (proved.stet). A blank is never looked up. `check` fails exactly when one of these lookups does, with that register's failure:
 - each identity number in the original;
 - the relay's first station call sign that isn't blank and, if that isn't listed, what it spells;
-- each call sign in the original that spells the station's listed one, or spells one that sounds the same.
+- each call sign in the original that spells one of the relay's station call signs, or spells one that sounds the same. If the relay spells the entry's call sign, it counts as giving that.
 
 **Spelling** (spelling.stet). A call sign spells something exactly when it's two or more words, all from the list above, and then it spells just their letters and digits, in order. Dividing it into words is only tested.
 

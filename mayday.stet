@@ -11,12 +11,12 @@ import ./message { values_of }
 import ./reading_rules { are_in_order, is_at_its_place, loses_no_word }
 import ./report
 import ./rules {
-  are_reordered, filled_in, forms_of_call_sign, given, is_about_vessel, is_all_before,
-  is_right_call_sign, is_right_name, judges_call_sign, judges_name, judges_wording,
-  spelled_in_original, spelled_in_relay, unlisted, vessel_part,
+  are_reordered, filled_in, given, has_call_sign, is_about_vessel, is_all_before,
+  is_right_call_sign, is_right_name, judges_call_sign, judges_name, judges_wording, meant_in_relay,
+  spelled_in_original, vessel_part,
 }
 import ./spelling { spelled_by }
-import ./station
+import ./station { any_sound_alike }
 import ./transcript { values_in, without_repeats }
 import ./verbatim
 
@@ -59,7 +59,7 @@ pub fn read_transcript(text: Str) -> Reading fails Refusal {
 // the call fails in the same way, since a register that's down says nothing about the relay.
 //
 // If a spelled call sign finds nothing, `find_station` is then given what it spells. It's also
-// given any call sign in the original that spells the relaying station's.
+// given any call sign in the original that spells the relaying station's, listed or not.
 pub fn check<E>(
   original: [Entry],
   relay: [Entry],
@@ -80,9 +80,10 @@ pub fn check<E>(
   listed = if call_signs.first() is some(logged) { look_up(logged, find_station) } else { none }
 
   // Only the list can tell whether the original's "India Juliet" is IJ, or another station.
-  spellings = spellings_in_original(original, listed)
-  others = spellings.filter_map(words => find_station(words))
-  compare(original, relay, Records { vessels, listed, others })
+  spellings = spellings_in_original(original, call_signs_meant(relay, listed))
+    .filter(words => find_station(words)?.call_sign != words)
+
+  compare(original, relay, Records { vessels, listed, spellings })
 }
 
 // The words come first, since some stations are listed as words.
@@ -91,39 +92,25 @@ inline fn look_up<E>(logged: Str, find_station: readonly fn(Str) -> Station? fai
   find_station(logged) else find_station(try spelled_by(logged))
 }
 
-// Spelling the station's call sign mustn't disguise it, whichever message does so.
-fn call_sign_forms(original: [Entry], relay: [Entry], records: Records) -> List<Text> {
-  claim identical(result, forms_of_call_sign(original, relay, records.listed, records.others))
+// The relay's station call signs, with the entry's in place of any that spells it.
+fn call_signs_meant(relay: [Entry], listed: Station?) -> List<Text> {
+  claim identical(result, meant_in_relay(relay, listed))
 
-  aliases = aliases_in_relay(relay, records.listed) + aliases_in_original(original, records)
-  values_of(relay, :station_call_sign) + aliases
-}
-
-// The entry's call sign, if the relay spells it.
-fn aliases_in_relay(relay: [Entry], listed: Station?) -> List<Text> {
-  claim result == spelled_in_relay(relay, listed)
-
-  call_sign = listed?.call_sign else return []
-  is_spelled = values_of(relay, :station_call_sign).any(value => spelled_by(value) == call_sign)
-  if is_spelled { [call_sign] } else { [] }
-}
-
-// Words that are listed as another station's call sign don't spell this one's.
-fn aliases_in_original(original: [Entry], records: Records) -> List<Text> {
-  claim result == unlisted(spelled_in_original(original, records.listed), records.others)
-
-  taken = Set.of(records.others.map(other => other.call_sign))
-  spellings_in_original(original, records.listed).filter(words => not taken.has(words))
+  values_of(relay, :station_call_sign).map(value => {
+    if listed is some(entry) and spelled_by(value) == entry.call_sign {
+      entry.call_sign
+    } else {
+      value
+    }
+  })
 }
 
 // The call signs of the vessel, or of the last sender, that could be the station's spelled out.
-fn spellings_in_original(original: [Entry], listed: Station?) -> List<Text> {
-  claim identical(result, spelled_in_original(original, listed))
+fn spellings_in_original(original: [Entry], meant: [Text]) -> List<Text> {
+  claim identical(result, spelled_in_original(original, meant))
   claim every words in result { not words.is_blank() }
 
-  call_sign = listed?.call_sign else return []
-  theirs = keys_of(original, :call_sign) + keys_of(original, :station_call_sign)
-  theirs.filter(words => station.could_spell(words, call_sign))
+  station.spellings_of(meant, keys_of(original, :call_sign) + keys_of(original, :station_call_sign))
 }
 
 // The values of a field that can be looked up. A blank could find any boat that has no number, or
@@ -134,9 +121,9 @@ fn keys_of(entries: [Entry], field: Field) -> List<Text> {
   values_of(entries, field).filter(value => not value.is_blank())
 }
 
-// What the lookups found for the distressed vessel and for the relaying station. `others` are what
-// they found for the original's words that could spell the station's call sign.
-type Records { vessels: List<Vessel>, listed: Station?, others: List<Station> }
+// What the lookups found for the distressed vessel and for the relaying station. `spellings` are
+// the original's call signs that spell the station's, and that aren't listed as words.
+type Records { vessels: List<Vessel>, listed: Station?, spellings: List<Text> }
 
 fn compare(original: [Entry], relay: [Entry], records: Records) -> Report {
   claim judges_vessel_fields(result, original, relay)
@@ -152,7 +139,7 @@ fn compare(original: [Entry], relay: [Entry], records: Records) -> Report {
   claim result.faults(:station_name).is_empty()
     == is_right_name(original, relay, records.vessels, records.listed)
   claim result.faults(:station_call_sign).is_empty()
-    == is_right_call_sign(original, relay, records.vessels, records.listed, records.others)
+    == is_right_call_sign(original, relay, records.vessels, records.listed, records.spellings)
   claim judges_name(result.faults(:station_name), original, relay, records.vessels, records.listed)
   claim judges_call_sign(
     result.faults(:station_call_sign),
@@ -160,7 +147,7 @@ fn compare(original: [Entry], relay: [Entry], records: Records) -> Report {
     relay,
     records.vessels,
     records.listed,
-    records.others,
+    records.spellings,
   )
 
   proof lemmas.comparisons_agree(original, relay)
@@ -180,7 +167,7 @@ fn faults_of(original: [Entry], relay: [Entry], records: Records, field: Field) 
 
   claim if field == :station_call_sign {
     result.is_empty()
-      == is_right_call_sign(original, relay, records.vessels, records.listed, records.others)
+      == is_right_call_sign(original, relay, records.vessels, records.listed, records.spellings)
   }
 
   claim if field == :station_name {
@@ -188,28 +175,48 @@ fn faults_of(original: [Entry], relay: [Entry], records: Records, field: Field) 
   }
 
   claim if field == :station_call_sign {
-    judges_call_sign(result, original, relay, records.vessels, records.listed, records.others)
+    judges_call_sign(result, original, relay, records.vessels, records.listed, records.spellings)
   }
 
   match field {
-    :station_name => station.faults(
-      field,
-      given: values_of(relay, field),
-      heard: values_of(relay, field),
-      listed: records.listed?.name,
-      vessels_own: values_of(original, :vessel_name) + records.vessels.map(own => own.name),
-      previous: values_of(original, field),
-    )
-    :station_call_sign => station.faults(
-      field,
-      given: values_of(relay, field),
-      heard: call_sign_forms(original, relay, records),
-      listed: records.listed?.call_sign,
-      vessels_own: values_of(original, :call_sign) + records.vessels.map(own => own.call_sign),
-      previous: values_of(original, field),
-    )
+    :station_name => name_faults(original, relay, records)
+    :station_call_sign => call_sign_faults(original, relay, records)
     else => verbatim.faults(original, relay, field)
   }
+}
+
+fn name_faults(original: [Entry], relay: [Entry], records: Records) -> List<Fault> {
+  names = values_of(relay, :station_name)
+  own_names = values_of(original, :vessel_name) + records.vessels.map(own => own.name)
+  station.faults(
+    :station_name,
+    given: names,
+    listed: records.listed?.name,
+    is_vessels_own: any_sound_alike(names, own_names),
+    is_unchanged: any_sound_alike(names, values_of(original, :station_name)),
+  )
+}
+
+// Spelling the station's call sign mustn't disguise it, whichever message does so.
+fn call_sign_faults(original: [Entry], relay: [Entry], records: Records) -> List<Fault> {
+  call_signs = values_of(relay, :station_call_sign)
+  heard = call_signs + call_signs_meant(relay, records.listed)
+  station.faults(
+    :station_call_sign,
+    given: call_signs,
+    listed: records.listed?.call_sign,
+    is_vessels_own: is_among(values_of(original, :call_sign), heard, records.spellings)
+      or any_sound_alike(heard, records.vessels.map(own => own.call_sign)),
+    is_unchanged: is_among(values_of(original, :station_call_sign), heard, records.spellings),
+  )
+}
+
+// Whether one of the original's call signs sounds like the station's, or is a spelling of it.
+fn is_among(theirs: [Text], heard: [Text], spellings: [Text]) -> Bool {
+  claim result == has_call_sign(theirs, heard, spellings)
+
+  spelled = Set.of(spellings)
+  any_sound_alike(heard, theirs) or theirs.any(words => spelled.has(words))
 }
 
 // Whether a report has exactly the right faults for each field that a relay has to repeat.

@@ -3,9 +3,9 @@
 import ./mayday { Entry, Field, Report, Station, Vessel }
 import ./report { quoted }
 import ./rules {
-  entry_for, filled_in, forms_of_call_sign, given, is_about_vessel, is_as_listed,
-  is_right_call_sign, is_right_name, is_stations, judges_call_sign, judges_name, meant_in_relay,
-  overlaps, spelled_in_original, vessel_part,
+  entry_for, filled_in, given, has_call_sign, heard_in_relay, is_about_vessel, is_as_listed,
+  is_filled_in, is_right_call_sign, is_right_name, is_stations, judges_call_sign, judges_name,
+  meant_in_relay, overlaps, spelled_in_original, vessel_part,
 }
 import ./spelling { spelled_by }
 
@@ -18,16 +18,18 @@ pub fn check_against(
   spec names = given(relay, :station_name)
   spec call_signs = given(relay, :station_call_sign)
   spec listed = entry_for(relay, stations)
-  spec others = spelled_in_original(original, listed).filter_map(words => stations.get(words))
-  spec heard = forms_of_call_sign(original, relay, listed, others)
+  spec spellings = unlisted_spellings(original, relay, stations)
+  spec heard = heard_in_relay(relay, listed)
 
   // A relay passes if it keeps every rule, and only then.
   claim result.passes()
     == (vessel_part(relay) == vessel_part(original)
       and is_listed(names, call_signs, listed)
-      and not is_the_vessel(names, heard, original, vessels)
+      and not overlaps(names, given(original, :vessel_name))
       and not overlaps(names, given(original, :station_name))
-      and not overlaps(heard, given(original, :station_call_sign)))
+      and not is_any_stations(given(original, :call_sign), relay, stations)
+      and not is_any_stations(given(original, :station_call_sign), relay, stations)
+      and not is_registered_vessel(names, heard, original, vessels))
 
   // A rescuer is never sent the wrong name, number, place or head count with a pass.
   claim every field: Field {
@@ -52,12 +54,12 @@ pub fn check_against(
 
   // Taking the vessel's records first, and then each half of the verdict, keeps the search short.
   spec found = filled_in(original, :identity_number).filter_map(number => vessels.get(number))
-  prove is_the_vessel(names, heard, original, vessels)
-    == (overlaps(names, given(original, :vessel_name))
-      or overlaps(heard, given(original, :call_sign))
-      or any own in found {
-        overlaps(names, [own.name]) or overlaps(heard, [own.call_sign])
-      })
+  prove is_registered_vessel(names, heard, original, vessels) == any own in found {
+    overlaps(names, [own.name]) or overlaps(heard, [own.call_sign])
+  }
+
+  proof each_is_judged_alone(original, relay, stations, :call_sign)
+  proof each_is_judged_alone(original, relay, stations, :station_call_sign)
 
   report = mayday.check(
     original,
@@ -71,8 +73,8 @@ pub fn check_against(
       and report.faults(:station_call_sign).is_empty())
   prove report.faults(:station_name).is_empty() == is_right_name(original, relay, found, listed)
   prove report.faults(:station_call_sign).is_empty()
-    == is_right_call_sign(original, relay, found, listed, others)
-  proof right_call_sign_is_new(original, relay, found, listed, others)
+    == is_right_call_sign(original, relay, found, listed, spellings)
+  proof right_call_sign_is_new(original, relay, found, listed, spellings)
   report
 }
 
@@ -82,9 +84,10 @@ proof fn right_call_sign_is_new(
   relay: [Entry],
   vessels: [Vessel],
   listed: Station?,
-  others: [Station],
+  spellings: [Text],
 ) {
-  claim if is_right_call_sign(original, relay, vessels, listed, others) and listed is some(entry) {
+  claim if is_right_call_sign(original, relay, vessels, listed, spellings)
+      and listed is some(entry) {
     not given(original, :call_sign).has(entry.call_sign)
       and not given(original, :station_call_sign).has(entry.call_sign)
   }
@@ -99,10 +102,19 @@ pub fn check_station_against(
 ) -> Report {
   spec found = filled_in(original, :identity_number).filter_map(number => vessels.get(number))
   spec listed = entry_for(relay, stations)
-  spec others = spelled_in_original(original, listed).filter_map(words => stations.get(words))
+  spec spellings = unlisted_spellings(original, relay, stations)
   claim judges_name(result.faults(:station_name), original, relay, found, listed)
-  claim judges_call_sign(result.faults(:station_call_sign), original, relay, found, listed, others)
+  claim judges_call_sign(
+    result.faults(:station_call_sign),
+    original,
+    relay,
+    found,
+    listed,
+    spellings,
+  )
 
+  spec candidates = spelled_in_original(original, meant_in_relay(relay, listed))
+  prove identical(spellings, candidates.filter(words => stations.get(words)?.call_sign != words))
   mayday.check(original, relay, number => vessels.get(number), call_sign => stations.get(call_sign))
 }
 
@@ -114,15 +126,58 @@ pub fn check_call_sign_against(
   stations: Map<Text, Station>,
 ) -> Report {
   spec found = filled_in(original, :identity_number).filter_map(number => vessels.get(number))
-  spec heard = given(relay, :station_call_sign) + meant_in_relay(relay, entry_for(relay, stations))
+  spec heard = heard_in_relay(relay, entry_for(relay, stations))
   claim result.faults(:station_call_sign).has(:vessels_own)
-    == ((any theirs in given(original, :call_sign) { is_stations(theirs, relay, stations) })
+    == (is_any_stations(given(original, :call_sign), relay, stations)
       or any own in found { overlaps(heard, [own.call_sign]) })
 
   claim result.faults(:station_call_sign).has(:unchanged)
-    == any theirs in given(original, :station_call_sign) { is_stations(theirs, relay, stations) }
+    == is_any_stations(given(original, :station_call_sign), relay, stations)
 
-  mayday.check(original, relay, number => vessels.get(number), call_sign => stations.get(call_sign))
+  proof each_is_judged_alone(original, relay, stations, :call_sign)
+  proof each_is_judged_alone(original, relay, stations, :station_call_sign)
+  prove overlaps(heard, found.map(own => own.call_sign))
+    == any own in found { overlaps(heard, [own.call_sign]) }
+  proof blanks_are_nobodys(relay, stations, given(original, :call_sign))
+  proof blanks_are_nobodys(relay, stations, given(original, :station_call_sign))
+  prove if overlaps(heard, found.map(own => own.call_sign)) { is_filled_in(heard) }
+  check_station_against(original, relay, vessels, stations)
+}
+
+proof fn blanks_are_nobodys(relay: [Entry], stations: Map<Text, Station>, theirs: [Text]) {
+  require every call_sign in theirs { call_sign.size <= Size.max_items() }
+
+  spec listed = entry_for(relay, stations)
+  claim if is_filled_in(heard_in_relay(relay, listed)) {
+    is_filled_in(given(relay, :station_call_sign))
+  }
+
+  claim if is_any_stations(theirs, relay, stations) {
+    is_filled_in(given(relay, :station_call_sign))
+  }
+
+  prove if is_filled_in(meant_in_relay(relay, listed)) {
+    is_filled_in(given(relay, :station_call_sign))
+  }
+
+  prove if is_filled_in(heard_in_relay(relay, listed)) {
+    is_filled_in(given(relay, :station_call_sign))
+  }
+}
+
+// Gathering the spellings of both fields in one list doesn't let one call sign stand for another.
+proof fn each_is_judged_alone(
+  original: [Entry],
+  relay: [Entry],
+  stations: Map<Text, Station>,
+  field: Field,
+) {
+  require field == :call_sign or field == :station_call_sign
+
+  spec heard = heard_in_relay(relay, entry_for(relay, stations))
+  spec spellings = unlisted_spellings(original, relay, stations)
+  claim has_call_sign(given(original, field), heard, spellings)
+    == is_any_stations(given(original, field), relay, stations)
 }
 
 // An operator who's shown a pass is also shown all that was said, even what wasn't compared.
@@ -208,7 +263,7 @@ pub fn check_during_outage(
         and spelled_by(logged) is some(spelled)
         and lost_call_signs.has(spelled)))
 
-  spec spellings = spelled_in_original(original, entry_for(relay, stations))
+  spec spellings = spelled_in_original(original, meant_in_relay(relay, entry_for(relay, stations)))
   spec is_station_lost = is_entry_lost or any words in spellings { lost_call_signs.has(words) }
 
   // No verdict rests on a record that couldn't be read, and no other record is needed for one.
@@ -258,16 +313,29 @@ spec fn is_listed(names: [Text], call_signs: [Text], listed: Station?) -> Bool {
     and is_as_listed(:station_call_sign, call_signs, entry.call_sign)
 }
 
-spec fn is_the_vessel(
+spec fn is_any_stations(call_signs: [Text], relay: [Entry], stations: Map<Text, Station>) -> Bool {
+  opaque
+  any theirs in call_signs { is_stations(theirs, relay, stations) }
+}
+
+// The original's call signs that spell the station's, and that aren't listed as words.
+spec fn unlisted_spellings(
+  original: [Entry],
+  relay: [Entry],
+  stations: Map<Text, Station>,
+) -> [Text] {
+  spelled_in_original(original, meant_in_relay(relay, entry_for(relay, stations)))
+    .filter(words => stations.get(words)?.call_sign != words)
+}
+
+spec fn is_registered_vessel(
   names: [Text],
   call_signs: [Text],
   original: [Entry],
   vessels: Map<Text, Vessel>,
 ) -> Bool {
-  overlaps(names, given(original, :vessel_name))
-    or overlaps(call_signs, given(original, :call_sign))
-    or any number in filled_in(original, :identity_number) {
-      vessels.get(number) is some(own)
-        and (overlaps(names, [own.name]) or overlaps(call_signs, [own.call_sign]))
-    }
+  any number in filled_in(original, :identity_number) {
+    vessels.get(number) is some(own)
+      and (overlaps(names, [own.name]) or overlaps(call_signs, [own.call_sign]))
+  }
 }

@@ -148,15 +148,6 @@ pub spec fn entry_for(relay: [Entry], stations: Map<Text, Station>) -> Station? 
   }
 }
 
-// The entry's call sign, if the relay spells it.
-pub spec fn spelled_in_relay(relay: [Entry], listed: Station?) -> [Text] {
-  opaque
-  entry = listed else return []
-  is_spelled = any value in given(relay, :station_call_sign) { spells(value, entry.call_sign) }
-
-  if is_spelled { [entry.call_sign] } else { [] }
-}
-
 // What each of a relay's station call signs stands for. A spelling only stands for its letters if
 // they're the entry's.
 pub spec fn meant_in_relay(relay: [Entry], listed: Station?) -> [Text] {
@@ -169,49 +160,48 @@ pub spec fn meant_in_relay(relay: [Entry], listed: Station?) -> [Text] {
   })
 }
 
+// The relaying station's call signs, both as they were logged and as what they stand for.
+pub spec fn heard_in_relay(relay: [Entry], listed: Station?) -> [Text] {
+  opaque
+
+  claim every call_sign in result { call_sign.size <= Size.max_items() }
+
+  given(relay, :station_call_sign) + meant_in_relay(relay, listed)
+}
+
+// Whether some words spell a call sign that sounds like one of these.
+pub spec fn is_spelling_like(words: Str, call_signs: [Text]) -> Bool {
+  opaque
+
+  claim if result { not words.is_blank() }
+
+  spelled_by(words) is some(spelled) and overlaps([spelled], call_signs)
+}
+
 // Whether one call sign in the original, taken by itself, is the relaying station's. Words that are
 // exactly a listed call sign stand only for that station.
 pub spec fn is_stations(theirs: Text, relay: [Entry], stations: Map<Text, Station>) -> Bool {
-  meant = meant_in_relay(relay, entry_for(relay, stations))
-  overlaps(given(relay, :station_call_sign) + meant, [theirs])
-    or (spelled_by(theirs) is some(spelled)
-      and overlaps([spelled], meant)
+  opaque
+
+  claim if result { not theirs.is_blank() }
+
+  listed = entry_for(relay, stations)
+  overlaps(heard_in_relay(relay, listed), [theirs])
+    or (is_spelling_like(theirs, meant_in_relay(relay, listed))
       and stations.get(theirs)?.call_sign != theirs)
 }
 
-// Whether some words spell a call sign that sounds like this one.
-pub spec fn is_spelling_like(words: Str, call_sign: Text) -> Bool {
+// The original's call signs, the vessel's or its sender's, that spell one like those `meant`.
+pub spec fn spelled_in_original(original: [Entry], meant: [Text]) -> [Text] {
   opaque
-  spelled_by(words) is some(spelled) and overlaps([spelled], [call_sign])
-}
-
-// The original's call signs, the vessel's or its sender's, that spell one like the entry's.
-pub spec fn spelled_in_original(original: [Entry], listed: Station?) -> [Text] {
-  opaque
-  entry = listed else return []
   call_signs = filled_in(original, :call_sign) + filled_in(original, :station_call_sign)
-  call_signs.filter(words => is_spelling_like(words, entry.call_sign))
+  call_signs.filter(words => is_spelling_like(words, meant))
 }
 
-// The call signs that none of these stations has.
-pub spec fn unlisted(call_signs: [Text], stations: [Station]) -> [Text] {
-  call_signs.filter(words => not stations.any(other => other.call_sign == words))
-}
-
-// All the ways in which the messages write the relaying station's call sign. Words that are the
-// call sign of one of the `others` aren't one.
-pub spec fn forms_of_call_sign(
-  original: [Entry],
-  relay: [Entry],
-  listed: Station?,
-  others: [Station],
-) -> [Text] {
+// Whether any of `theirs` sounds like a call sign that was `heard`, or is one of its `spellings`.
+pub spec fn has_call_sign(theirs: [Text], heard: [Text], spellings: [Text]) -> Bool {
   opaque
-
-  claim every form in result { form.size <= Size.max_items() }
-
-  given(relay, :station_call_sign)
-    + (spelled_in_relay(relay, listed) + unlisted(spelled_in_original(original, listed), others))
+  overlaps(heard, theirs) or any words in theirs { spellings.has(words) }
 }
 
 // Whether these are the right faults for the station's name, or for its call sign, and no others.
@@ -261,13 +251,14 @@ pub spec fn judges_call_sign(
   relay: [Entry],
   vessels: [Vessel],
   listed: Station?,
-  others: [Station],
+  spellings: [Text],
 ) -> Bool {
   opaque
   call_signs = given(relay, :station_call_sign)
-  heard = forms_of_call_sign(original, relay, listed, others)
-  is_own = overlaps(heard, given(original, :call_sign) + vessels.map(own => own.call_sign))
-  is_unchanged = overlaps(heard, given(original, :station_call_sign))
+  heard = heard_in_relay(relay, listed)
+  is_own = has_call_sign(given(original, :call_sign), heard, spellings)
+    or overlaps(heard, vessels.map(own => own.call_sign))
+  is_unchanged = has_call_sign(given(original, :station_call_sign), heard, spellings)
   judges_detail(faults, :station_call_sign, call_signs, listed?.call_sign, is_own, is_unchanged)
 }
 
@@ -292,12 +283,12 @@ pub spec fn is_right_call_sign(
   relay: [Entry],
   vessels: [Vessel],
   listed: Station?,
-  others: [Station],
+  spellings: [Text],
 ) -> Bool {
-  heard = forms_of_call_sign(original, relay, listed, others)
+  heard = heard_in_relay(relay, listed)
   listed is some(entry)
     and is_as_listed(:station_call_sign, given(relay, :station_call_sign), entry.call_sign)
-    and not overlaps(heard, given(original, :call_sign))
-    and not overlaps(heard, given(original, :station_call_sign))
+    and not has_call_sign(given(original, :call_sign), heard, spellings)
+    and not has_call_sign(given(original, :station_call_sign), heard, spellings)
     and every own in vessels { not overlaps(heard, [own.call_sign]) }
 }

@@ -12,45 +12,27 @@ pub data Station { name: Text, call_sign: Text }
 pub data Vessel { name: Text, call_sign: Text }
 
 // Judges the values that a relay gives for the station's name, or for its call sign. They have to
-// match what's `listed` in its register entry. `heard` has every form of the detail, and none can
-// be the `vessels_own` or the `previous` sender's.
+// match what's `listed` in its register entry.
 pub fn faults(
   field: Field,
   given: [Text],
-  heard: [Text],
   listed: Str?,
-  vessels_own: [Text],
-  previous: [Text],
+  is_vessels_own: Bool,
+  is_unchanged: Bool,
 ) -> List<Fault> {
   claim result.is_empty()
     == (listed is some(expected)
       and is_as_listed(field, given, expected)
-      and not overlaps(heard, vessels_own)
-      and not overlaps(heard, previous))
+      and not is_vessels_own
+      and not is_unchanged)
 
-  claim judges_detail(
-    result,
-    field,
-    given,
-    listed,
-    overlaps(heard, vessels_own),
-    overlaps(heard, previous),
-  )
-
-  // No station is taken for the vessel, or for the last sender, when they gave nothing to go by.
-  claim if result.has(:vessels_own) {
-    any own in vessels_own { not own.is_blank() }
-  }
-
-  claim if result.has(:unchanged) {
-    any sender in previous { not sender.is_blank() }
-  }
+  claim judges_detail(result, field, given, listed, is_vessels_own, is_unchanged)
 
   if given.all(value => value.is_blank()) { return [:missing] }
 
   var found = register_faults(field, given, listed)
-  if any_sound_alike(heard, vessels_own) { found.push(:vessels_own) }
-  if any_sound_alike(heard, previous) { found.push(:unchanged) }
+  if is_vessels_own { found.push(:vessels_own) }
+  if is_unchanged { found.push(:unchanged) }
   found
 }
 
@@ -60,17 +42,44 @@ fn register_faults(field: Field, given: [Text], listed: Str?) -> List<Fault> {
   if is_right { [] } else { [:differs_from_register(expected)] }
 }
 
-// Whether some words spell this call sign, or one that sounds the same.
-pub fn could_spell(words: Str, call_sign: Text) -> Bool {
-  claim result == is_spelling_like(words, call_sign)
+// Those of `theirs` that spell one of the call signs, or one that sounds the same.
+pub fn spellings_of(call_signs: [Text], theirs: [Text]) -> List<Text> {
+  claim result == theirs.filter(words => is_spelling_like(words, call_signs))
 
-  spelled_by(words) is some(spelled) and any_sound_alike([spelled], [call_sign])
+  keys = sounds_of(call_signs)
+  var found = List<Text>()
+  for at, words in theirs {
+    invariant found == theirs[..at].filter(said => is_spelling_like(said, call_signs))
+
+    spelled = spelled_by(words) else continue
+    proof keys_decide_overlap(spelled, call_signs, keys)
+    if has_sound(keys, spelled) { found.push(words) }
+  }
+
+  found
+}
+
+proof fn keys_decide_overlap(value: Text, names: [Text], keys: Set<Text>) {
+  require not value.is_blank(), value.size <= Size.max_items()
+  require every name in names { name.size <= Size.max_items() }
+  require every key: Text {
+    keys.has(key) == any name in names { not name.is_blank() and sound_keys(name).has(key) }
+  }
+
+  claim overlaps([value], names) == any key in sound_keys(value) { keys.has(key) }
+
+  prove sound_keys(value).has(sound_keys(value)[0])
 }
 
 // This is looser than the other comparisons, because here it's a match that fails the check. A
 // vessel mustn't pass for another station just because its name was logged in capitals.
-fn any_sound_alike(given: [Text], others: [Text]) -> Bool {
+pub fn any_sound_alike(given: [Text], others: [Text]) -> Bool {
   claim result == overlaps(given, others)
+
+  // No station is taken for the vessel, or for the last sender, when they gave nothing to go by.
+  claim if result {
+    any other in others { not other.is_blank() }
+  }
 
   keys = sounds_of(others)
   given.any(value => not value.is_blank() and has_sound(keys, value))

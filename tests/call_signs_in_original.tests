@@ -67,6 +67,58 @@ test "the vessel's call sign and the sender's are judged apart, even if they sou
   expect found.passes() == faults.is_empty()
 }
 
+data ListDown {}
+
+// Checks a relay with a station list that fails when it's asked for the vessel's call sign.
+fn check_without(vessel: Str, name: Str, call_sign: Str) -> Report {
+  original: List<Entry> = [Entry(:call_sign, vessel)]
+  mayday.check(
+    original,
+    relay_of(original, name, [call_sign]),
+    _ => none,
+    asked => {
+      if asked == vessel { fail ListDown {} }
+      listed_station(asked)
+    },
+  )
+}
+
+test "the list is only asked about a spelling of the call sign that the relay gives" {
+  expect check_without("Mike Delta", "Tern", each("MD", "m.d.")) fails ListDown {}
+  expect check_without("Mike Delta", "Tern", each("ME", "Mike Echo", "mike delta")) succeeds
+  expect check_without("Golf Kilo Foxtrot", "Falmouth Coastguard", "GKX") succeeds
+}
+
+test "words are only a listed call sign if they find that entry themselves" {
+  original: List<Entry> = [
+    Entry(:station_call_sign, "INDIA JULIET"),
+    Entry(:call_sign, "India Juliet"),
+  ]
+  found = mayday.check(
+    original,
+    relay_of(original, "Petrel", ["IJ"]),
+    _ => none,
+    asked => {
+      if asked == "India Juliet" {
+        none
+      } else {
+        listed_station(asked.replace("INDIA JULIET", "India Juliet"))
+      }
+    },
+  )
+
+  expect found.faults(:station_call_sign) == [:vessels_own, :unchanged]
+}
+
+test "a spelling of the words that the relay spells its call sign with is another call sign" {
+  original: List<Entry> = [Entry(:call_sign, "Tango Whiskey Oscar Oscar November Echo")]
+  tern = Station { name: "Tern", call_sign: "21" }
+  relay = relay_of(original, "Tern", ["Two One"])
+  expect mayday
+    .check(original, relay, _ => none, asked => if asked == "21" { tern } else { none })
+    .passes()
+}
+
 // Call signs as they might be logged. `sound` is what's left of one without case, spaces and
 // punctuation. The last two columns are what it stands for in the original, and what it spells in a
 // relay.
