@@ -166,3 +166,33 @@ test "a call sign is the vessel's, or unchanged, exactly when a plain model says
     }
   }
 }
+
+test "punctuation in the vessel's spelling doesn't let it pass as its own relay" {
+  original: List<Entry> = [
+    Entry(
+      :call_sign,
+      each(
+        "Mike, Alfa, Bravo, Charlie, Seven",
+        "Mike-Alfa-Bravo-Charlie-Seven",
+        "Mike/Alfa/Bravo/Charlie/7.",
+      ),
+    ),
+  ]
+  own = check_sender(original, "Sea Otter", ["MABC7"])
+  expect "{own}".lines()[0] == "FAIL: station call sign"
+  expect own.faults(:station_call_sign) == [:vessels_own]
+  expect check_sender(original, "Falmouth Coastguard", ["GKF"]).passes()
+
+  // The relay's own spelling still can't have any.
+  hyphened = check_sender(original, "Falmouth Coastguard", ["Golf-Kilo-Foxtrot"])
+  expect hyphened.faults(:station_name) == [:no_register_entry]
+  expect hyphened.faults(:station_call_sign) == [:no_register_entry]
+}
+
+test "nor does it hide that the last sender's call sign was left unchanged" {
+  found = check_sender([Entry(:station_call_sign, "Alfa-Juliett-X-ray-Nine")], "Puffin", ["AJX9"])
+  expect not found.passes()
+  expect last_line(found)
+    == `  station call sign: "AJX9" was left unchanged from the original; `
+      + `the original has "Alfa-Juliett-X-ray-Nine"`
+}
