@@ -636,6 +636,7 @@ table Word | text: Str {
   spelled  | "Golf Kilo Foxtrot"
   misheard | "Golf Kilo Echo"
   own_said | "Mike Alfa Bravo Charlie Seven"
+  parted   | "Golf-Kilo-Foxtrot"
 }
 
 type Slip = drop(u8) | insert(u8, Field, Word) | reword(u8, Word) | exchange(u8, u8)
@@ -682,7 +683,9 @@ fn should_pass(original: [Entry], relay: [Entry]) -> Bool {
   said = original.filter(entry => entry.field is not :station_name | :station_call_sign)
   if relay.filter(entry => not details.has(entry)) != said { return false }
 
-  var taken = original.map(entry => (entry.field, bare_capitals(unspelled(entry).value)))
+  // Only in the original can punctuation part the words of a spelling.
+  spaced = original.map(entry => Entry(entry.field, entry.value.replace("-", " ")))
+  var taken = spaced.map(entry => (entry.field, bare_capitals(unspelled(entry).value)))
   if original.has(Entry(:identity_number, "235001234")) {
     taken.extend([(:vessel_name, "SEAOTTER"), (:call_sign, "MABC7")])
   }

@@ -1,5 +1,6 @@
 // When a call sign in the original, the vessel's or its sender's, is the relaying station's.
 import mayday { Entry, Fault, Field, Report, Station }
+import unicode
 
 const stations: List<Station> = [
   Station { name: "Falmouth Coastguard", call_sign: "GKF" },
@@ -122,18 +123,20 @@ test "a spelling of the words that the relay spells its call sign with is anothe
 // Call signs as they might be logged. `sound` is what's left of one without case, spaces and
 // punctuation. The last two columns are what it stands for in the original, and what it spells in a
 // relay.
-table Logged       | text: Str           | sound: Str        | in_original: Str | in_relay: Str? {
-  falmouth         | "GKF"               | "GKF"             | "GKF"            | none
-  dotted           | "g.k.f."            | "GKF"             | "GKF"            | none
-  falmouth_spelled | "Golf Kilo Foxtrot" | "GOLFKILOFOXTROT" | "GKF"            | "GKF"
-  former           | "GKX"               | "GKX"             | "GKX"            | none
-  former_spelled   | "Golf Kilo X-ray"   | "GOLFKILOXRAY"    | "GKX"            | "GKX"
-  unlisted         | "MD"                | "MD"              | "MD"             | none
-  unlisted_spelled | "Mike Delta"        | "MIKEDELTA"       | "MD"             | "MD"
-  petrel           | "IJ"                | "IJ"              | "IJ"             | none
-  petrel_spelled   | "India Juliett"     | "INDIAJULIETT"    | "IJ"             | "IJ"
-  helicopter       | "India Juliet"      | "INDIAJULIET"     | "INDIAJULIET"    | "IJ"
-  like_helicopter  | "india juliet"      | "INDIAJULIET"     | "IJ"             | "IJ"
+table Logged       | text: Str            | sound: Str        | in_original: Str | in_relay: Str? {
+  falmouth         | "GKF"                | "GKF"             | "GKF"            | none
+  dotted           | "g.k.f."             | "GKF"             | "GKF"            | none
+  falmouth_spelled | "Golf Kilo Foxtrot"  | "GOLFKILOFOXTROT" | "GKF"            | "GKF"
+  former           | "GKX"                | "GKX"             | "GKX"            | none
+  former_spelled   | "Golf Kilo X-ray"    | "GOLFKILOXRAY"    | "GKX"            | "GKX"
+  unlisted         | "MD"                 | "MD"              | "MD"             | none
+  unlisted_spelled | "Mike Delta"         | "MIKEDELTA"       | "MD"             | "MD"
+  petrel           | "IJ"                 | "IJ"              | "IJ"             | none
+  petrel_spelled   | "India Juliett"      | "INDIAJULIETT"    | "IJ"             | "IJ"
+  helicopter       | "India Juliet"       | "INDIAJULIET"     | "INDIAJULIET"    | "IJ"
+  hyphened         | "India-Juliet"       | "INDIAJULIET"     | "IJ"             | none
+  commas           | "Golf, Kilo, X-ray." | "GOLFKILOXRAY"    | "GKX"            | none
+  like_helicopter  | "india juliet"       | "INDIAJULIET"     | "IJ"             | "IJ"
 }
 
 // The ticket's rule for one call sign in the original, with none of the package's code.
@@ -195,4 +198,80 @@ test "nor does it hide that the last sender's call sign was left unchanged" {
   expect last_line(found)
     == `  station call sign: "AJX9" was left unchanged from the original; `
       + `the original has "Alfa-Juliett-X-ray-Nine"`
+}
+
+fn is_taken_for_vessel(vessel: Str, call_sign: Str) -> Bool {
+  found = check_sender([Entry(:call_sign, vessel)], "Tern", [call_sign])
+  found.faults(:station_call_sign).has(:vessels_own)
+}
+
+test "white space and punctuation part the words of the original's spelling, and nothing else does" {
+  set_time_limit(120s)
+  parting = ["White_Space", "Punctuation"].flat_map(
+    class => unicode.property_ranges(class) else panic("Unicode has this class")
+  )
+
+  var wrong = List<Text>()
+  for code in 0..=0x10ffff {
+    c = Char.of(u32(code)) else continue
+    if unicode.category(c) is :unassigned | :private_use { continue }
+
+    is_parting = parting.chunks(2).any(range => range[0] <= code <= range[1])
+    if is_taken_for_vessel("Golf{c}Kilo", "GK") != is_parting { wrong.push(code.hex(4)) }
+  }
+
+  expect wrong.first_items(8) == []
+}
+
+table Spoken | word: Str | symbol: Str {
+  alfa       | "Alfa"    | "A"
+  xray       | "XRAY"    | "X"
+  hyphened   | "X-ray"   | "X"
+  mixed_case | "x-RaY"   | "X"
+  nine       | "niner"   | "9"
+  digit      | "7"       | "7"
+}
+
+table Gap | text: Str {
+  space   | " "
+  hyphen  | "-"
+  comma   | ", "
+  stops   | "..."
+  dash    | "\u{a0}\u{2014}"
+  bracket | ")_("
+}
+
+test "no run of gaps between or around its words disguises a spelling in the original" (
+  first: Spoken,
+  second: (Gap, Spoken),
+  rest: List<(Gap, Spoken)>,
+  start: Gap?,
+  end: Gap?,
+) {
+  var logged = (start?.text else "") + first.word, call_sign = copy first.symbol
+  for (gap, spoken) in [second] + rest {
+    logged.add(gap.text + spoken.word)
+    call_sign.add(spoken.symbol)
+  }
+
+  logged.add(end?.text else "")
+  expect is_taken_for_vessel(logged, call_sign)
+  expect not is_taken_for_vessel(logged, call_sign + "A")
+}
+
+test "no other disguise of a spelling is seen" {
+  (vessel, call_sign) = each(
+    ("Kilo.", "K"),
+    ("Golf, K, Foxtrot", "GKF"),
+    ("GolfKilo-Foxtrot", "GKF"),
+    ("Golf-Kilo-Foxtrot, over", "GKF"),
+    ("Golf X ray", "GX"),
+    ("Golf X.ray", "GX"),
+    ("Golf X--ray", "GX"),
+    ("Golf X\u{2011}ray", "GX"),
+    ("GolfX-ray", "GX"),
+    ("Golf Fo-xtrot", "GF"),
+  )
+
+  expect not is_taken_for_vessel(vessel, call_sign)
 }
