@@ -33,10 +33,11 @@
 
 ### Spelled call signs
 - The white space in a spelling is what Unicode calls white space, as in a transcript. A zero-width space isn't.
+- X-ray is only one word with a single ASCII hyphen, or with none. "X ray" and "X.ray" spell nothing, even in the original.
 - The station is looked up by its call sign as logged. Only if that finds nothing, and the call sign is spelled, is what it spells looked up.
 - A line points to the first station call sign that doesn't match the entry, unless that one is spelled. Names are never read as spelled.
 - Nor is a call sign in either register. An entry "India Juliet" confirms neither "IJ" nor "India Juliett", and that station can relay for a vessel "IJ".
-- A spelled call sign in the original stands for what it spells, unless looking up those words finds an entry with exactly that call sign. That holds for the vessel's too.
+- A spelled call sign in the original stands for what it spells, unless looking up those words finds an entry with exactly that call sign. That holds for the vessel's too. The words are looked up with their punctuation, so "India, Juliet" is IJ even if "India Juliet" is listed.
 - A call sign that the relay never gives isn't the station's, even if it's the entry's. If the former call sign "GKX" finds the entry "GKF", an original that gives or spells GKF earns the station no fault.
 - A spelling in the relay only counts as the vessel's or the last sender's call sign if it spells the entry's, or sounds like theirs as it's logged. Any other fails just for not matching an entry.
 - If a spelling in the relay spells the entry's call sign, the original's spellings are compared with that, and not with the words. So "Two One", listed as "21", can relay for a vessel that spells TWOONE.

@@ -66,11 +66,13 @@ A station may spell its call sign, so "Golf Kilo Foxtrot" matches the entry "GKF
 - Alfa or Alpha, Bravo, Charlie, Delta, Echo, Foxtrot, Golf, Hotel, India, Juliett or Juliet, Kilo, Lima, Mike, November, Oscar, Papa, Quebec, Romeo, Sierra, Tango, Uniform, Victor, Whiskey, X-ray or Xray, Yankee and Zulu. Each stands for its first letter, as a capital.
 - Zero, One, Two, Three, Four, Five, Six, Seven, Eight, Nine or Niner, and a single ASCII digit. Each stands for its digit.
 
-No other spelling is known. "Golf K Foxtrot", "Golf-Kilo-Foxtrot", "Golf, Kilo, Foxtrot" and "Kilo" alone spell nothing.
+No other spelling is known. "Golf K Foxtrot", "Golf-Kilo-Foxtrot", "Golf, Kilo, Foxtrot" and "Kilo" alone spell nothing in a relay.
 
 `find_station` is given the call sign as it was logged, since some stations are listed as words. If that finds nothing and the call sign is spelled, it's given what that spells. Each station call sign in the relay has to be exactly the entry's, or spell exactly that, and the report quotes it as it was logged. The station's name still has to be just as it's listed, and the vessel's call sign just as the vessel gave it.
 
 Spelling is no disguise. A station listed as "MABC7" can't relay for a vessel or a sender with that call sign, whichever message spells it. If the original spells a call sign that the relay gives as its own, listed or not, `find_station` is also given those words, in case they're another station's call sign. So "IJ" can relay for "India Juliet" if both are listed. A spelling in the relay stands for its letters only if they're the entry's.
+
+In a call sign in the original, the vessel's or its sender's, whatever Unicode classes as punctuation parts the words just as white space does. So "Mike, Alfa, Bravo, Charlie, Seven" is MABC7 there, and "Alfa-Juliett-X-ray-Nine" is AJX9, since X-ray is still one word. That only serves to refuse a station. No other disguise of a spelling is seen, so "MABC7" can relay for "Mike A Bravo Charlie Seven" or "MikeAlfaBravoCharlieSeven".
 
 ## Transcripts
 `read_transcript` reads the words that were logged for a call or a relay. This is demo/transcripts.stet:
@@ -225,7 +227,7 @@ NOTES.md has the finer rules, including those for Turkish and Greek capitals.
 - the relay's first station call sign that isn't blank and, if that isn't listed, what it spells;
 - each call sign in the original that spells one of the relay's station call signs, or spells one that sounds the same. If the relay spells the entry's call sign, it counts as giving that.
 
-**Spelling** (spelling.stet). A call sign spells something exactly when it's two or more words, all from the list above, and then it spells just their letters and digits, in order. Dividing it into words is only tested.
+**Spelling** (spelling.stet). A call sign spells something exactly when it's two or more words, all from the list above, and then it spells just their letters and digits, in order. Such a spelling spells the same in the original. Dividing it into words is only tested, and so is all that punctuation does to a spelling in the original.
 
 **The printed report** (report.stet, difference.stet). These hold for any report.
 - The first line is `PASS` exactly when no field has a fault. Otherwise it's `FAIL:` and just the fields that have one.
@@ -248,7 +250,8 @@ The proofs are about calls that return, so they don't cover running out of memor
 - Lookups that read through a port, or that match a key loosely.
 - That case, spaces, punctuation, accents and characters that aren't drawn don't make a station sound different, and that adding any other character does. Every character that Unicode defines is tried.
 - That a blank detail is missing.
-- That white space parts the words of a spelling, and nothing else does. Every character up to U+FFFF is tried.
+- That white space parts the words of a relay's spelling, and nothing else does. Every character up to U+FFFF is tried.
+- That white space and punctuation part the words of a spelling in the original, and nothing else does. Every character that Unicode defines is tried.
 - The order of a line's faults, and that none is listed twice.
 - The words of a printed line, the fields' labels, and the order of the values that it quotes.
 - That a quoted value reads back whole, and that control and invisible characters are spelled out.

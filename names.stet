@@ -27,5 +27,7 @@ fn without(text: Str, is_dropped: fn(Char) -> Bool) -> Text {
 }
 
 fn is_silent(c: Char) -> Bool {
-  c.is_space() or unicode.category(c).label.starts_with("P") or c is '\u{300}'..='\u{36f}'
+  c.is_space() or is_punctuation(c) or c is '\u{300}'..='\u{36f}'
 }
+
+pub fn is_punctuation(c: Char) -> Bool { unicode.category(c).label.starts_with("P") }

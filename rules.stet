@@ -1,9 +1,9 @@
 // The terms that the package's claims are stated in. They're kept apart from the code, and call
-// none of it but `sound_keys` and `spelled_by`, so that one slip can't change both.
+// none of it but `sound_keys` and the two readers of spellings, so that one slip can't change both.
 import ./message { Entry, Field }
 import ./names { sound_keys }
 import ./report { Fault }
-import ./spelling { spelled_by }
+import ./spelling { loosely_spelled_by, spelled_by }
 import ./station { Station, Vessel }
 
 pub spec fn is_about_vessel(field: Field) -> Bool {
@@ -169,13 +169,13 @@ pub spec fn heard_in_relay(relay: [Entry], listed: Station?) -> [Text] {
   given(relay, :station_call_sign) + meant_in_relay(relay, listed)
 }
 
-// Whether some words spell a call sign that sounds like one of these.
+// Whether some words in the original spell a call sign that sounds like one of these.
 pub spec fn is_spelling_like(words: Str, call_signs: [Text]) -> Bool {
   opaque
 
   claim if result { not words.is_blank() }
 
-  spelled_by(words) is some(spelled) and overlaps([spelled], call_signs)
+  loosely_spelled_by(words) is some(spelled) and overlaps([spelled], call_signs)
 }
 
 // Whether one call sign in the original, taken by itself, is the relaying station's. Words that are

@@ -1,6 +1,7 @@
 // Call signs that are spelled out in the radio alphabet, as in "Golf Kilo Foxtrot".
 import unicode
 import ./message { Field }
+import ./names { is_punctuation }
 import ./rules { is_confirmed, meaning_of }
 
 // Whether a station's detail matches what's `listed` in its entry. A name can't be spelled.
@@ -33,6 +34,22 @@ pub fn spelled_by(logged: Str) -> Text? {
   var call_sign = ""
   for word in words { call_sign.push(try symbol_of(word.upper_ascii())) }
   call_sign
+}
+
+// The same, but punctuation parts words too. This reads a call sign in the original, where finding
+// a spelling can only refuse a station.
+pub fn loosely_spelled_by(logged: Str) -> Text? {
+  claim if spelled_by(logged) is some(spelled) { result == spelled }
+  claim if result is some(spelled) { not logged.is_blank() and not spelled.is_blank() }
+
+  if logged.is_blank() { return none }
+  spelled_by(logged) else spelled_by(without_punctuation(logged))
+}
+
+// Puts a space for each mark, apart from the hyphen of X-ray.
+fn without_punctuation(logged: Str) -> Text {
+  chars = logged.upper_ascii().replace("X-RAY", "XRAY").char_list()
+  Text.from_chars(chars.map(c => if is_punctuation(c) { ' ' } else { c }))
 }
 
 table symbol_of(word: Str) -> Ascii? {

@@ -3,7 +3,7 @@ import ./message { Field }
 import ./names { sound_keys }
 import ./report { Fault }
 import ./rules { is_as_listed, is_spelling_like, judges_detail, overlaps }
-import ./spelling { matches_entry, spelled_by }
+import ./spelling { loosely_spelled_by, matches_entry }
 
 // An entry in the station list. A ship that relays a call is a station too.
 pub data Station { name: Text, call_sign: Text }
@@ -51,7 +51,7 @@ pub fn spellings_of(call_signs: [Text], theirs: [Text]) -> List<Text> {
   for at, words in theirs {
     invariant found == theirs[..at].filter(said => is_spelling_like(said, call_signs))
 
-    spelled = spelled_by(words) else continue
+    spelled = loosely_spelled_by(words) else continue
     proof keys_decide_overlap(spelled, call_signs, keys)
     if has_sound(keys, spelled) { found.push(words) }
   }
