@@ -81,8 +81,24 @@ pub fn any_sound_alike(given: [Text], others: [Text]) -> Bool {
     any other in others { not other.is_blank() }
   }
 
+  if others.is_empty() { return false }
   keys = sounds_of(others)
-  given.any(value => not value.is_blank() and has_sound(keys, value))
+
+  // Working out how a value sounds is slow, and most call signs come both as logged and as meant.
+  var seen = Set<Text>()
+  for at, value in given {
+    invariant not overlaps(given[..at], others)
+    invariant every earlier: Text {
+      if seen.has(earlier) { not overlaps([earlier], others) }
+    }
+
+    if value.is_blank() or seen.has(value) { continue }
+    proof keys_decide_overlap(value, others, keys)
+    if has_sound(keys, value) { return true }
+    seen.add(value)
+  }
+
+  false
 }
 
 fn has_sound(keys: Set<Text>, name: Str) -> Bool {
