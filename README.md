@@ -258,4 +258,4 @@ The proofs are about calls that return, so they don't cover running out of memor
 - The words that point to a difference, including their numbers and where they stand in the line, and that the two sides never print alike. Every character is printed and read back.
 - Which field a transcript's words go to, where each value starts and ends, that repeats are left out, and when a transcript is refused. The reader is compared with a slow model of the rules (tests/reading_model.tests), on drawn transcripts and on every run of three from a list of phrases.
 - That transcripts of several megabytes are read (test/large_transcript.stet). Five take about a second together, but the test doesn't time them.
-- That two messages of half a million entries are checked and printed (test/large.stet). It takes about two seconds, but the test doesn't time it. The same goes for 400,000 spelled call signs and one of a million words (test/large_spelled.stet), which take about one.
+- That two messages of half a million entries are checked and printed (test/large.stet). It takes about two seconds, but the test doesn't time it. The same goes for 400,000 spelled call signs and one of a million words (test/large_spelled.stet), which take about one, and for 100,000 different spellings with punctuation (test/large_punctuated.stet).
