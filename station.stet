@@ -59,6 +59,7 @@ pub fn spellings_of(call_signs: [Text], theirs: [Text]) -> List<Text> {
   found
 }
 
+// A value sounds like one of the names exactly when it has one of their keys.
 proof fn keys_decide_overlap(value: Text, names: [Text], keys: Set<Text>) {
   require not value.is_blank(), value.size <= Size.max_items()
   require every name in names { name.size <= Size.max_items() }
