@@ -4,7 +4,7 @@
 1. A relay never passes if the vessel's name, call sign, identity number, position or persons on board differs from the original by even one character, even if it's only spelled out, and the report names the field.
 2. Whatever was dropped, added, altered or reordered is reported. Another slip never hides that two fields were swapped outright.
 3. A relay never passes unless it gives the relaying station's name and call sign. The name has to be just as the register has it. An entry confirms a call sign only if that's exactly the entry's, or spells exactly the entry's.
-4. A relay never passes if the station's name or call sign is the distressed vessel's own, or was left as it was in the original, even if it differs in case, spaces, punctuation or accents, or the call sign is spelled out. Spelling is no disguise, whichever message spells. The owner accepts the limits below on iota subscripts and on values that run on.
+4. A relay never passes if the station's name or call sign is the distressed vessel's own, or was left as it was in the original, even if it differs in case, spaces, punctuation or accents, or the call sign is spelled out. Spelling is no disguise, whichever message spells. The owner accepts the limits below on iota subscripts and on values that run on, and that punctuation is the only disguise of a spelling that's seen.
 5. A faithful relay from a registered station that's distinct from the vessel and the original's sender passes.
 6. Every report has one line for each field, with every value that each message gave for it.
 7. A lookup can't change a record or a message.
