@@ -1,49 +1,7 @@
 import unicode
-
-fn call() -> List<Entry> {
-  [
-    Entry(:vessel_name, "Sea Otter"),
-    Entry(:call_sign, "MABC7"),
-    Entry(:identity_number, "235001234"),
-    Entry(:position, "50°06'N 005°32'W"),
-    Entry(:nature_of_distress, "sinking"),
-    Entry(:assistance_required, "immediate assistance"),
-    Entry(:persons_on_board, "4"),
-    Entry(:other_information, "taking to the liferaft"),
-  ]
-}
-
-fn without(entries: [Entry], field: Field) -> List<Entry> {
-  entries.filter(entry => entry.field != field)
-}
-
-fn changed(entries: [Entry], field: Field, value: Str) -> List<Entry> {
-  entries.map(entry => if entry.field == field { Entry(field, value) } else { entry })
-}
-
-fn sent_by(name: Str, call_sign: Str) -> List<Entry> {
-  [Entry(:station_name, name), Entry(:station_call_sign, call_sign)]
-}
-
-fn falmouth() -> List<Entry> { sent_by("Falmouth Coastguard", "GKF") }
-
-const stations: List<Station> = [
-  Station { name: "Falmouth Coastguard", call_sign: "GKF" },
-  Station { name: "Valentia Radio", call_sign: "EJK" },
-  Station { name: "Sea Otter", call_sign: "MABC7" },
-  Station { name: "SEA OTTER", call_sign: "EIXY2" },
-]
-
-fn listed_station(call_sign: Str) -> Station? {
-  stations.first_where(listed => listed.call_sign == call_sign)
-}
-
-fn registered_vessel(number: Str) -> Vessel? {
-  if number == "235001234" { Vessel { name: "Sea Otter", call_sign: "MABC7" } } else { none }
-}
-
-fn check_relay(original: [Entry], relay: [Entry]) -> Report {
-  check(original, relay, registered_vessel, listed_station)
+import ./tests/helpers {
+  all_faults, call, changed, check_relay, check_sender, falmouth, listed_station, printed_line,
+  registered_vessel, relay_of, sent_by, stations, without,
 }
 
 // Checks a relay that has the right station details, and says `repeated` for the vessel.
@@ -52,12 +10,7 @@ fn check_repeat(original: [Entry], repeated: [Entry]) -> Report {
 }
 
 // Checks a relay that's faithful to the vessel, and has these station details.
-fn check_sender(details: [Entry]) -> Report { check_relay(call(), details + call()) }
-
-// Lists every fault, so that a test also notices one that it didn't expect.
-fn all_faults(found: Report) -> List<(Field, Fault)> {
-  found.lines.flat_map(line => line.faults.map(fault => (line.field, fault)))
-}
+fn check_details(details: [Entry]) -> Report { check_relay(call(), details + call()) }
 
 test "a faithful relay passes, with a line for every field" {
   found = check_repeat(call(), call())
@@ -90,8 +43,6 @@ test "the same meaning in other characters is an alteration" {
   found = check_repeat(changed(call(), field, said), changed(call(), field, relayed))
   expect all_faults(found) == [(field, :altered)]
 }
-
-fn printed_line(found: Report, field: Field) -> Text { "{found.lines[Int(field)]}" }
 
 test "the line of an altered field points to the first difference" {
   original: List<Entry> = [Entry(:position, "50 06 N 005 32 W"), Entry(:persons_on_board, "1")]
@@ -211,31 +162,32 @@ test "among repeats that don't pair off, nothing short of an outright swap is a 
 test "the station's details may stand anywhere, and be repeated" {
   at = each(0..=8)
   expect check_relay(call(), call()[..at] + falmouth().reversed() + call()[at..]).passes()
-  expect check_sender(falmouth() + falmouth()).passes()
+  expect check_details(falmouth() + falmouth()).passes()
 }
 
 test "a relay has to say who sent it" {
-  expect all_faults(check_sender(each([], sent_by("", " "))))
+  expect all_faults(check_details(each([], sent_by("", [" "]))))
     == [(:station_name, :missing), (:station_call_sign, :missing)]
 
-  expect all_faults(check_sender(without(falmouth(), :station_name))) == [(:station_name, :missing)]
-  expect all_faults(check_sender(without(falmouth(), :station_call_sign)))
+  expect all_faults(check_details(without(falmouth(), :station_name)))
+    == [(:station_name, :missing)]
+  expect all_faults(check_details(without(falmouth(), :station_call_sign)))
     == [(:station_name, :no_register_entry), (:station_call_sign, :missing)]
 }
 
 test "an unlisted station fails" {
-  expect all_faults(check_sender(sent_by("Falmouth Coastguard", "XXX")))
+  expect all_faults(check_sender(call(), "Falmouth Coastguard", ["XXX"]))
     == [(:station_name, :no_register_entry), (:station_call_sign, :no_register_entry)]
 }
 
 test "the station's name has to be the one that's listed for its call sign" {
   name = each("Valentia Radio", "FALMOUTH COASTGUARD", "Falmouth")
-  expect all_faults(check_sender(sent_by(name, "GKF")))
+  expect all_faults(check_sender(call(), name, ["GKF"]))
     == [(:station_name, :differs_from_register("Falmouth Coastguard"))]
 }
 
 test "the line of a station's detail points to where it differs from the register" {
-  found = check_sender(sent_by("Falmouth Coast Guard", "GKF"))
+  found = check_sender(call(), "Falmouth Coast Guard", ["GKF"])
   expect all_faults(found) == [(:station_name, :differs_from_register("Falmouth Coastguard"))]
   expect printed_line(found, :station_name)
     == `station name: "Falmouth Coast Guard" should be "Falmouth Coastguard" `
@@ -243,38 +195,38 @@ test "the line of a station's detail points to where it differs from the registe
 }
 
 test "a relay can't come from two stations" {
-  expect all_faults(check_sender(falmouth() + sent_by("Valentia Radio", "EJK"))) == [
+  expect all_faults(check_details(falmouth() + sent_by("Valentia Radio", ["EJK"]))) == [
     (:station_name, :differs_from_register("Falmouth Coastguard")),
     (:station_call_sign, :differs_from_register("GKF")),
   ]
 }
 
 test "a lenient lookup doesn't let a wrong call sign through" {
-  relay = sent_by("Falmouth Coastguard", "gkf") + call()
+  relay = sent_by("Falmouth Coastguard", ["gkf"]) + call()
   found = check(call(), relay, registered_vessel, sign => listed_station(sign.upper_ascii()))
   expect all_faults(found) == [(:station_call_sign, :differs_from_register("GKF"))]
 }
 
 test "the printed verdict is a fail when only the station's call sign is wrong" {
-  found = check_sender(falmouth() + [Entry(:station_call_sign, "EJK")])
+  found = check_details(falmouth() + [Entry(:station_call_sign, "EJK")])
   expect "{found}".lines()[0] == "FAIL: station call sign"
 }
 
 test "the vessel can't be its own relay" {
-  expect all_faults(check_sender(sent_by("Sea Otter", "MABC7")))
+  expect all_faults(check_sender(call(), "Sea Otter", ["MABC7"]))
     == [(:station_name, :vessels_own), (:station_call_sign, :vessels_own)]
 }
 
 test "a namesake of the vessel is refused, whatever its capitals" {
   unregistered = changed(call(), :identity_number, "235009999")
-  expect all_faults(check_relay(unregistered, sent_by("SEA OTTER", "EIXY2") + unregistered))
+  expect all_faults(check_sender(unregistered, "SEA OTTER", ["EIXY2"]))
     == [(:station_name, :vessels_own)]
 }
 
 // Checks a faithful relay from a station that's listed just as the relay gives it.
 fn check_listed(original: [Entry], name: Str, call_sign: Str, vessel: Vessel? = none) -> Report {
-  said = without(without(original, :station_name), :station_call_sign)
-  check(original, sent_by(name, call_sign) + said, _ => vessel, _ => Station { name, call_sign })
+  relay = relay_of(original, name, [call_sign])
+  check(original, relay, _ => vessel, _ => Station { name, call_sign })
 }
 
 test "the vessel can't be its own relay with other spaces and punctuation" {
@@ -286,7 +238,7 @@ test "the vessel can't be its own relay with other spaces and punctuation" {
 
 test "the last sender's details are unchanged if they were only respelled" {
   call_sign = each("G.K.F.", "G K F")
-  original = sent_by("Falmouth Coast Guard", call_sign) + [Entry(:vessel_name, "Sea Otter")]
+  original = sent_by("Falmouth Coast Guard", [call_sign]) + [Entry(:vessel_name, "Sea Otter")]
   expect all_faults(check_listed(original, "Falmouth Coastguard", "GKF"))
     == [(:station_name, :unchanged), (:station_call_sign, :unchanged)]
 }
@@ -354,7 +306,7 @@ test "a detail that sounds like the vessel's or the last sender's is refused, an
   expect all_faults(found) == if is_alike { [(detail, fault)] } else { [] }
 }
 
-fn is_taken_for_vessel(vessel_name: Str, station_name: Str) -> Bool {
+fn is_vessels_name(vessel_name: Str, station_name: Str) -> Bool {
   found = check_relay([Entry(:vessel_name, vessel_name)], [Entry(:station_name, station_name)])
   found.faults(:station_name).has(:vessels_own)
 }
@@ -385,7 +337,7 @@ test "no character's case, accent or encoding disguises the vessel, nor does a b
     var forms = respellings(name)
     if "{c}".is_blank() { forms.extend(["{c}{name}", "{name}{c}"]) }
     for form in forms {
-      if not is_taken_for_vessel(name, form) { disguises.push((name, form)) }
+      if not is_vessels_name(name, form) { disguises.push((name, form)) }
     }
   }
 
@@ -408,9 +360,7 @@ test "spaces, punctuation, accents and zero-width characters are ignored, and no
     if unicode.category(c) is :unassigned | :private_use { continue }
 
     is_ignored = is_in_class(c, ignored) or is_accent_mark(c)
-    if is_taken_for_vessel("{c}Sea{c}Otter{c}", "SeaOtter") != is_ignored {
-      wrong.push(code.hex(4))
-    }
+    if is_vessels_name("{c}Sea{c}Otter{c}", "SeaOtter") != is_ignored { wrong.push(code.hex(4)) }
   }
 
   expect wrong.first_items(8) == []
@@ -450,7 +400,7 @@ test "no run of respellings disguises the vessel" (
   by_station: List<Respelling>,
 ) {
   name = "A" + letters.map(letter => awkward[Int(letter) % awkward.size]).join("")
-  expect is_taken_for_vessel(respelled(name, by_vessel), respelled(name, by_station))
+  expect is_vessels_name(respelled(name, by_vessel), respelled(name, by_station))
 }
 
 // Names with the same key differ only in case, outer spaces, zero-width characters or encoding.
@@ -465,7 +415,7 @@ test "ignoring accents never parts two names that are the same with their accent
   var parted = List<(Text, Text)>()
   for _, alike in names.filter(name => not name.is_blank()).group_by(name => case_key(name)) {
     for name in alike {
-      if not is_taken_for_vessel(alike[0], name) { parted.push((alike[0], name)) }
+      if not is_vessels_name(alike[0], name) { parted.push((alike[0], name)) }
     }
   }
 
@@ -474,7 +424,7 @@ test "ignoring accents never parts two names that are the same with their accent
 
 test "a blank detail is missing, even if the register's is blank too" {
   blank = each("", " \t", "\u{a0}\u{200b}")
-  found = check(call(), sent_by(blank, blank) + call(), registered_vessel, _ => Station {
+  found = check(call(), sent_by(blank, [blank]) + call(), registered_vessel, _ => Station {
     name: blank,
     call_sign: blank,
   })
@@ -487,7 +437,7 @@ test "a blank identity number isn't that of a yacht that's registered without on
   original = changed(call(), :identity_number, blank)
   found = check(
     original,
-    sent_by("Kittiwake", "MDEF2") + original,
+    sent_by("Kittiwake", ["MDEF2"]) + original,
     number => if number == blank { Vessel { name: "Kittiwake", call_sign: "MDEF2" } } else { none },
     _ => Station { name: "Kittiwake", call_sign: "MDEF2" },
   )
@@ -497,8 +447,11 @@ test "a blank identity number isn't that of a yacht that's registered without on
 
 test "a blank call sign isn't that of a boat that's listed without one" {
   (details, faults): (List<Entry>, List<(Field, Fault)>) = each(
-    (sent_by("Puffin", ""), [(:station_name, :no_register_entry), (:station_call_sign, :missing)]),
-    (sent_by("Tern", ""), [(:station_name, :no_register_entry), (:station_call_sign, :missing)]),
+    (
+      sent_by("Puffin", [""]),
+      [(:station_name, :no_register_entry), (:station_call_sign, :missing)],
+    ),
+    (sent_by("Tern", [""]), [(:station_name, :no_register_entry), (:station_call_sign, :missing)]),
     (
       [Entry(:station_call_sign, "")] + falmouth(),
       [(:station_call_sign, :differs_from_register("GKF"))],
@@ -514,7 +467,7 @@ test "a blank call sign isn't that of a boat that's listed without one" {
 }
 
 test "a blank copy of a detail is neither the vessel's own nor the last sender's" {
-  original = sent_by("", "") + changed(call(), :vessel_name, "")
+  original = sent_by("", [""]) + changed(call(), :vessel_name, "")
   expect all_faults(check_relay(original, falmouth() + original)) == [
     (:station_name, :differs_from_register("Falmouth Coastguard")),
     (:station_call_sign, :differs_from_register("GKF")),
@@ -531,13 +484,13 @@ test "a blank copy of a detail isn't taken for a name in which nothing can be he
 test "the register gives away a vessel that only gave its number" {
   number = Entry(:identity_number, "235001234")
   original: List<Entry> = each([number], [Entry(:identity_number, "235001243"), number])
-  expect all_faults(check_relay(original, sent_by("Sea Otter", "MABC7") + original))
+  expect all_faults(check_sender(original, "Sea Otter", ["MABC7"]))
     == [(:station_name, :vessels_own), (:station_call_sign, :vessels_own)]
 }
 
 test "without an identity number, the vessel is known only by what it said" {
   original: List<Entry> = [Entry(:call_sign, "MABC7")]
-  relay = sent_by("SEA OTTER", "EIXY2") + original
+  relay = sent_by("SEA OTTER", ["EIXY2"]) + original
   expect check(original, relay, unreachable_vessel, listed_station).passes()
 }
 
@@ -548,12 +501,12 @@ test "a relay repeats what was said, and not what the register has" {
 }
 
 test "a relay of a relay has to replace the earlier station's details" {
-  first_relay = sent_by("Valentia Radio", "EJK") + call()
+  first_relay = sent_by("Valentia Radio", ["EJK"]) + call()
   expect check_repeat(first_relay, call()).passes()
   expect all_faults(check_relay(first_relay, first_relay))
     == [(:station_name, :unchanged), (:station_call_sign, :unchanged)]
 
-  expect all_faults(check_relay(first_relay, sent_by("Valentia Radio", "GKF") + call()))
+  expect all_faults(check_relay(first_relay, sent_by("Valentia Radio", ["GKF"]) + call()))
     == [(:station_name, :differs_from_register("Falmouth Coastguard")), (:station_name, :unchanged)]
 }
 
@@ -661,7 +614,7 @@ fn bare_capitals(word: Str) -> Text {
   word.upper_ascii().replace(" ", "").replace("-", "").replace(".", "")
 }
 
-// What each spelling here spells. None of the stations is listed as words.
+// What each spelling here spells.
 const spellings: List<(Text, Text)> = [
   ("Golf Kilo Foxtrot", "GKF"),
   ("Golf Kilo Echo", "GKE"),
@@ -670,6 +623,10 @@ const spellings: List<(Text, Text)> = [
   ("mike alpha bravo charlie 7", "MABC7"),
   ("Echo India X-ray Yankee Two", "EIXY2"),
 ]
+
+// The stations that the model knows. None of them is listed as words.
+const senders: List<Station> =
+  stations.filter(listed => listed.call_sign is "GKF" | "EJK" | "MABC7" | "EIXY2")
 
 fn unspelled(entry: Entry) -> Entry {
   if entry.field is not :call_sign | :station_call_sign { return entry }
@@ -690,9 +647,10 @@ fn should_pass(original: [Entry], relay: [Entry]) -> Bool {
     taken.extend([(:vessel_name, "SEAOTTER"), (:call_sign, "MABC7")])
   }
 
-  stations.any(listed => {
+  senders.any(listed => {
     name = bare_capitals(listed.name)
-    Set.of(details.map(entry => unspelled(entry))) == Set.of(sent_by(listed.name, listed.call_sign))
+    Set.of(details.map(entry => unspelled(entry)))
+        == Set.of(sent_by(listed.name, [listed.call_sign]))
       and not taken.has((:vessel_name, name))
       and not taken.has((:station_name, name))
       and not taken.has((:call_sign, listed.call_sign))
@@ -702,14 +660,13 @@ fn should_pass(original: [Entry], relay: [Entry]) -> Bool {
 
 test "the verdict agrees with a plain model" (by_vessel: List<Slip>, by_station: List<Slip>) {
   original = with_slips(call(), by_vessel)
-  listed = each(stations)
+  listed = each(senders)
   spelled = spellings.filter(((_, call_sign)) => call_sign == listed.call_sign)
   logged = each([listed.call_sign] + spelled.map(((words, _)) => words))
-  said = without(without(original, :station_name), :station_call_sign)
 
   // Every prefix is tried, since a long run of slips would nearly always fail.
   for count in 0..=by_station.size {
-    relay = with_slips(sent_by(listed.name, logged) + said, by_station[..count])
+    relay = with_slips(relay_of(original, listed.name, [logged]), by_station[..count])
     found = check_relay(original, relay)
     expect found.passes() == should_pass(original, relay)
 

@@ -1,47 +1,23 @@
 // When a call sign in the original, the vessel's or its sender's, is the relaying station's.
 import mayday { Entry, Fault, Field, Report, Station }
 import unicode
-
-const stations: List<Station> = [
-  Station { name: "Falmouth Coastguard", call_sign: "GKF" },
-  Station { name: "Sea Otter", call_sign: "MABC7" },
-  Station { name: "Puffin", call_sign: "AJX9" },
-  Station { name: "Rescue Helicopter", call_sign: "India Juliet" },
-  Station { name: "Petrel", call_sign: "IJ" },
-]
-
-// Falmouth is also found by its former call sign.
-fn listed_station(call_sign: Str) -> Station? {
-  current = if call_sign == "GKX" { "GKF" } else { call_sign }
-  stations.first_where(listed => listed.call_sign == current)
-}
-
-// A relay that gives its station's details, and then repeats the vessel's fields.
-fn relay_of(original: [Entry], name: Str, call_signs: [Str]) -> List<Entry> {
-  [Entry(:station_name, name)]
-    + call_signs.map(call_sign => Entry(:station_call_sign, call_sign))
-    + original.filter(entry => entry.field.is_verbatim)
-}
-
-fn check_sender(original: [Entry], name: Str, call_signs: [Str]) -> Report {
-  mayday.check(original, relay_of(original, name, call_signs), _ => none, listed_station)
-}
+import ./helpers { check_sender, listed_station, relay_of }
 
 fn last_line(found: Report) -> Text { "{found}".lines()[10] }
 
 test "a call sign that the original spells is the vessel's, even if it isn't listed" {
-  original: List<Entry> = [Entry(:call_sign, "Mike Delta Echo Foxtrot Two")]
-  expect last_line(check_sender(original, "Falmouth Coastguard", ["MDEF2"]))
-    == `  station call sign: no register entry confirms "MDEF2"; `
-      + `"MDEF2" is the distressed vessel's own`
+  original: List<Entry> = [Entry(:call_sign, "Mike Delta Echo Foxtrot Three")]
+  expect last_line(check_sender(original, "Falmouth Coastguard", ["MDEF3"]))
+    == `  station call sign: no register entry confirms "MDEF3"; `
+      + `"MDEF3" is the distressed vessel's own`
 }
 
 test "a call sign that the original spells is unchanged, even if it isn't the entry's" {
-  original: List<Entry> = [Entry(:station_call_sign, "Mike Delta Echo Foxtrot Two")]
-  expect check_sender(original, "Falmouth Coastguard", ["GKF", "MDEF2"]).faults(:station_call_sign)
+  original: List<Entry> = [Entry(:station_call_sign, "Mike Delta Echo Foxtrot Three")]
+  expect check_sender(original, "Falmouth Coastguard", ["GKF", "MDEF3"]).faults(:station_call_sign)
     == [:differs_from_register("GKF"), :unchanged]
 
-  expect check_sender(original, "Falmouth Coastguard", ["MDEF2"]).faults(:station_call_sign)
+  expect check_sender(original, "Falmouth Coastguard", ["MDEF3"]).faults(:station_call_sign)
     == [:no_register_entry, :unchanged]
 }
 
@@ -200,7 +176,7 @@ test "nor does it hide that the last sender's call sign was left unchanged" {
       + `the original has "Alfa-Juliett-X-ray-Nine"`
 }
 
-fn is_taken_for_vessel(vessel: Str, call_sign: Str) -> Bool {
+fn is_vessels_call_sign(vessel: Str, call_sign: Str) -> Bool {
   found = check_sender([Entry(:call_sign, vessel)], "Tern", [call_sign])
   found.faults(:station_call_sign).has(:vessels_own)
 }
@@ -217,7 +193,7 @@ test "white space and punctuation part the words of the original's spelling, and
     if unicode.category(c) is :unassigned | :private_use { continue }
 
     is_parting = parting.chunks(2).any(range => range[0] <= code <= range[1])
-    if is_taken_for_vessel("Golf{c}Kilo", "GK") != is_parting { wrong.push(code.hex(4)) }
+    if is_vessels_call_sign("Golf{c}Kilo", "GK") != is_parting { wrong.push(code.hex(4)) }
   }
 
   expect wrong.first_items(8) == []
@@ -255,8 +231,8 @@ test "no run of gaps between or around its words disguises a spelling in the ori
   }
 
   logged.add(end?.text else "")
-  expect is_taken_for_vessel(logged, call_sign)
-  expect not is_taken_for_vessel(logged, call_sign + "A")
+  expect is_vessels_call_sign(logged, call_sign)
+  expect not is_vessels_call_sign(logged, call_sign + "A")
 }
 
 test "no other disguise of a spelling is seen" {
@@ -273,5 +249,5 @@ test "no other disguise of a spelling is seen" {
     ("Golf Fo-xtrot", "GF"),
   )
 
-  expect not is_taken_for_vessel(vessel, call_sign)
+  expect not is_vessels_call_sign(vessel, call_sign)
 }
