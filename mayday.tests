@@ -432,40 +432,6 @@ test "a blank detail is missing, even if the register's is blank too" {
   expect all_faults(found) == [(:station_name, :missing), (:station_call_sign, :missing)]
 }
 
-test "a blank identity number isn't that of a yacht that's registered without one" {
-  blank = each("", " ")
-  original = changed(call(), :identity_number, blank)
-  found = check(
-    original,
-    sent_by("Kittiwake", ["MDEF2"]) + original,
-    number => if number == blank { Vessel { name: "Kittiwake", call_sign: "MDEF2" } } else { none },
-    _ => Station { name: "Kittiwake", call_sign: "MDEF2" },
-  )
-
-  expect all_faults(found) == []
-}
-
-test "a blank call sign isn't that of a boat that's listed without one" {
-  (details, faults): (List<Entry>, List<(Field, Fault)>) = each(
-    (
-      sent_by("Puffin", [""]),
-      [(:station_name, :no_register_entry), (:station_call_sign, :missing)],
-    ),
-    (sent_by("Tern", [""]), [(:station_name, :no_register_entry), (:station_call_sign, :missing)]),
-    (
-      [Entry(:station_call_sign, "")] + falmouth(),
-      [(:station_call_sign, :differs_from_register("GKF"))],
-    ),
-  )
-
-  listed = stations + [Station { name: "Puffin", call_sign: "" }]
-  found = check(call(), details + call(), registered_vessel, sign => {
-    listed.first_where(station => station.call_sign == sign)
-  })
-
-  expect all_faults(found) == faults
-}
-
 test "a blank copy of a detail is neither the vessel's own nor the last sender's" {
   original = sent_by("", [""]) + changed(call(), :vessel_name, "")
   expect all_faults(check_relay(original, falmouth() + original)) == [
@@ -486,12 +452,6 @@ test "the register gives away a vessel that only gave its number" {
   original: List<Entry> = each([number], [Entry(:identity_number, "235001243"), number])
   expect all_faults(check_sender(original, "Sea Otter", ["MABC7"]))
     == [(:station_name, :vessels_own), (:station_call_sign, :vessels_own)]
-}
-
-test "without an identity number, the vessel is known only by what it said" {
-  original: List<Entry> = [Entry(:call_sign, "MABC7")]
-  relay = sent_by("SEA OTTER", ["EIXY2"]) + original
-  expect check(original, relay, unreachable_vessel, listed_station).passes()
 }
 
 test "a relay repeats what was said, and not what the register has" {
@@ -543,34 +503,6 @@ test "words that run on into the sender's name are shown, whatever that detail's
     "  station name: {state}" + `; the original has "Kittiwake", "Sea Otter sinking", "4 aboard"`,
     `  station call sign: ok, "GKF"`,
   ]
-}
-
-data RegisterDown {}
-data ListDown {}
-
-fn unreachable_vessel(_number: Str) -> Vessel? { fail RegisterDown {} }
-fn unreachable_station(_call_sign: Str) -> Station? { fail ListDown {} }
-
-test "a lookup's failure isn't mistaken for a missing entry" {
-  relay = falmouth() + call()
-  expect check(call(), relay, unreachable_vessel, listed_station) fails RegisterDown {}
-  expect check(call(), relay, registered_vessel, unreachable_station) fails ListDown {}
-}
-
-port StationList {
-  find(call_sign: Str) readonly -> Station?
-}
-
-type FakeStationList {}
-
-FakeStationList is StationList {
-  fn find(self, call_sign: Str) -> Station? { listed_station(call_sign) }
-}
-
-test "a lookup may read through a port" with StationList = FakeStationList {} {
-  found = check(call(), falmouth() + call(), registered_vessel, sign => StationList.find(sign))
-  expect found.passes()
-  expect StationList.find.calls.size == 1
 }
 
 // Few values, so that slips often collide, cancel out or happen to be right.

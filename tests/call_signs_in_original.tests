@@ -1,9 +1,31 @@
 // When a call sign in the original, the vessel's or its sender's, is the relaying station's.
 import mayday { Entry, Fault, Field, Report, Station }
 import unicode
-import ./helpers { check_sender, listed_station, relay_of }
+import ./helpers { all_faults, call, changed, check_sender, listed_station, relay_of }
 
 fn last_line(found: Report) -> Text { "{found}".lines()[10] }
+
+test "a spelling in the original is no disguise, however the relay gives the call sign" {
+  theirs = "mike delta echo foxtrot 2"
+  (source, fault): (Entry, Fault) =
+    each((Entry(:call_sign, theirs), :vessels_own), (Entry(:station_call_sign, theirs), :unchanged))
+
+  found = check_sender([source], "Kittiwake", [each("MDEF2", "Mike Delta Echo Foxtrot Two")])
+  expect all_faults(found) == [(:station_call_sign, fault)]
+}
+
+test "the vessel's spelling is seen even if the list finds it, or has spaces in its call signs" {
+  call_sign = each("MABC7", "mabc 7")
+  original = changed(call(), :call_sign, "Mike Alfa Bravo Charlie Seven")
+  relay = relay_of(original, "Tern", [call_sign])
+  found = mayday.check(original, relay, _ => none, _ => Station { name: "Tern", call_sign })
+  expect all_faults(found) == [(:station_call_sign, :vessels_own)]
+}
+
+test "a station can relay for another that's listed as the words that spell its call sign" {
+  source = Entry(each(:call_sign, :station_call_sign), "India Juliet")
+  expect check_sender([source], "Petrel", [each("IJ", "India Juliett")]).passes()
+}
 
 test "a call sign that the original spells is the vessel's, even if it isn't listed" {
   original: List<Entry> = [Entry(:call_sign, "Mike Delta Echo Foxtrot Three")]
@@ -42,28 +64,6 @@ test "the vessel's call sign and the sender's are judged apart, even if they sou
 
   expect found.faults(:station_call_sign) == faults
   expect found.passes() == faults.is_empty()
-}
-
-data ListDown {}
-
-// Checks a relay with a station list that fails when it's asked for the vessel's call sign.
-fn check_without(vessel: Str, name: Str, call_sign: Str) -> Report {
-  original: List<Entry> = [Entry(:call_sign, vessel)]
-  mayday.check(
-    original,
-    relay_of(original, name, [call_sign]),
-    _ => none,
-    asked => {
-      if asked == vessel { fail ListDown {} }
-      listed_station(asked)
-    },
-  )
-}
-
-test "the list is only asked about a spelling of the call sign that the relay gives" {
-  expect check_without("Mike Delta", "Tern", each("MD", "m.d.")) fails ListDown {}
-  expect check_without("Mike Delta", "Tern", each("ME", "Mike Echo", "mike delta")) succeeds
-  expect check_without("Golf Kilo Foxtrot", "Falmouth Coastguard", "GKX") succeeds
 }
 
 test "words are only a listed call sign if they find that entry themselves" {

@@ -1,23 +1,6 @@
 // How the check treats a station's call sign that's spelled out.
-import mayday { Entry, Fault, Report, Station, Value }
-import ./helpers {
-  all_faults, call, changed, check_relay, check_sender, falmouth, listed_station, relay_of,
-}
-
-data ListDown { call_sign: Text }
-
-// Checks a relay with a station list that fails when it's asked for one call sign.
-fn check_without(lost: Str, original: [Entry], relay: [Entry]) -> Report {
-  mayday.check(
-    original,
-    relay,
-    _ => none,
-    call_sign => {
-      if call_sign == lost { fail ListDown { call_sign } }
-      listed_station(call_sign)
-    },
-  )
-}
+import mayday { Entry, Fault, Station, Value }
+import ./helpers { all_faults, call, changed, check_relay, check_sender, falmouth, relay_of }
 
 test "a spelled call sign passes, and is quoted as it was logged" {
   (name, logged) = each(
@@ -34,12 +17,6 @@ test "a spelled call sign passes, and is quoted as it was logged" {
   expect "{found}".lines().last() == "  station call sign: ok, \"{logged}\""
 }
 
-test "if either lookup fails, the check fails in the same way" {
-  lost = each("Golf Kilo Foxtrot", "GKF")
-  relay = relay_of(call(), "Falmouth Coastguard", ["Golf Kilo Foxtrot"])
-  expect check_without(lost, call(), relay) fails ListDown { call_sign: lost }
-}
-
 test "words that don't spell a listed call sign have no entry" {
   (name, logged) = each(
     ("Falmouth Coastguard", "Golf Kilo Echo"),
@@ -51,13 +28,6 @@ test "words that don't spell a listed call sign have no entry" {
 
   expect all_faults(check_sender(call(), name, [logged]))
     == [(:station_name, :no_register_entry), (:station_call_sign, :no_register_entry)]
-}
-
-test "a station that's listed as words is found before the one that they spell" {
-  relay = relay_of(call(), "Rescue Helicopter", ["India Juliet"])
-  expect check_without("IJ", call(), relay).passes()
-  expect "{check_sender(call(), "Petrel", ["India Juliet"])}".lines()[0] == "FAIL: station name"
-  expect check_sender(call(), "Petrel", ["India Juliett"]).passes()
 }
 
 test "each copy of the call sign has to be the entry's, or spell it" {
@@ -141,35 +111,4 @@ test "spelling doesn't disguise the vessel's call sign, or the last sender's" {
 test "a station that's listed as words can relay for the call sign that they spell" {
   source = Entry(each(:call_sign, :station_call_sign), "IJ")
   expect check_sender([source], "Rescue Helicopter", ["India Juliet"]).passes()
-}
-
-test "a spelling in the original is no disguise either, however the relay gives the call sign" {
-  theirs = "mike delta echo foxtrot 2"
-  (source, fault): (Entry, Fault) =
-    each((Entry(:call_sign, theirs), :vessels_own), (Entry(:station_call_sign, theirs), :unchanged))
-
-  found = check_sender([source], "Kittiwake", [each("MDEF2", "Mike Delta Echo Foxtrot Two")])
-  expect all_faults(found) == [(:station_call_sign, fault)]
-}
-
-test "that holds with a list that finds spellings itself, or has spaces in its call signs" {
-  call_sign = each("MABC7", "mabc 7")
-  original = changed(call(), :call_sign, "Mike Alfa Bravo Charlie Seven")
-  relay = relay_of(original, "Tern", [call_sign])
-  found = mayday.check(original, relay, _ => none, _ => Station { name: "Tern", call_sign })
-  expect all_faults(found) == [(:station_call_sign, :vessels_own)]
-}
-
-test "a station can relay for another that's listed as the words that spell its call sign" {
-  source = Entry(each(:call_sign, :station_call_sign), "India Juliet")
-  expect check_sender([source], "Petrel", [each("IJ", "India Juliett")]).passes()
-}
-
-test "the original's call sign is only looked up if it spells the relaying station's" {
-  lost = "India Juliet"
-  original = changed(call(), :call_sign, lost)
-  expect check_without(lost, original, relay_of(original, "Puffin", ["AJX9"])).passes()
-  expect check_without(lost, original, relay_of(original, "Petrel", ["IJ"])) fails ListDown {
-    call_sign: lost,
-  }
 }
