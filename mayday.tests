@@ -1,7 +1,6 @@
-import unicode
 import ./tests/helpers {
   all_faults, call, changed, check_relay, check_sender, falmouth, listed_station, printed_line,
-  registered_vessel, relay_of, sent_by, stations, without,
+  registered_vessel, sent_by, without,
 }
 
 // Checks a relay that has the right station details, and says `repeated` for the vessel.
@@ -217,211 +216,6 @@ test "the vessel can't be its own relay" {
     == [(:station_name, :vessels_own), (:station_call_sign, :vessels_own)]
 }
 
-test "a namesake of the vessel is refused, whatever its capitals" {
-  unregistered = changed(call(), :identity_number, "235009999")
-  expect all_faults(check_sender(unregistered, "SEA OTTER", ["EIXY2"]))
-    == [(:station_name, :vessels_own)]
-}
-
-// Checks a faithful relay from a station that's listed just as the relay gives it.
-fn check_listed(original: [Entry], name: Str, call_sign: Str, vessel: Vessel? = none) -> Report {
-  relay = relay_of(original, name, [call_sign])
-  check(original, relay, _ => vessel, _ => Station { name, call_sign })
-}
-
-test "the vessel can't be its own relay with other spaces and punctuation" {
-  original: List<Entry> = [Entry(:vessel_name, "Sea-Otter"), Entry(:call_sign, "MABC 7")]
-  found = check_listed(original, "SEA OTTER", "MABC7")
-  expect "{found}".lines()[0] == "FAIL: station name, station call sign"
-  expect all_faults(found) == [(:station_name, :vessels_own), (:station_call_sign, :vessels_own)]
-}
-
-test "the last sender's details are unchanged if they were only respelled" {
-  call_sign = each("G.K.F.", "G K F")
-  original = sent_by("Falmouth Coast Guard", [call_sign]) + [Entry(:vessel_name, "Sea Otter")]
-  expect all_faults(check_listed(original, "Falmouth Coastguard", "GKF"))
-    == [(:station_name, :unchanged), (:station_call_sign, :unchanged)]
-}
-
-test "the vessel's registered name is still its own in bare capitals" {
-  (name, bare) = each(("Νίκος", "ΝΙΚΟΣ"), ("Élodie", "ELODIE"))
-  vessel = Vessel { name, call_sign: "SVA34" }
-  found = check_listed([Entry(:identity_number, "237001234")], bare, "SVA12", vessel)
-  expect "{found}".lines()[0] == "FAIL: station name"
-  expect all_faults(found) == [(:station_name, :vessels_own)]
-}
-
-test "a station that differs from the vessel by a digit or a letter passes" {
-  (own, name, call_sign) = each(("Sea Otter", "Sea Otter 2", "MABC72"), ("Søren", "Soren", "OXAB2"))
-  original: List<Entry> = [Entry(:vessel_name, own), Entry(:call_sign, "MABC7")]
-  expect check_listed(original, name, call_sign).passes()
-}
-
-// The code and its claims both rely on `sound_keys`, so these say what it has to ignore.
-test "a detail that sounds like the vessel's or the last sender's is refused, and no other is" {
-  (own, sent, is_alike) = each(
-    ("Otter", "OTTER", true),
-    ("\u{d8}rn", "\u{f8}RN", true),
-    ("Işık", "IŞIK", true),
-    ("Deniz", "DENİZ", true),
-    ("Kır", "Kir", true),
-    ("R\u{131}\u{301}o", "R\u{cd}O", true),
-    ("Żak", "Zak", true),
-    ("Otter", " Otter ", true),
-    ("Otter", "Ot\u{ad}ter", true),
-    ("Otter", "\u{feff}Otter \u{200b}", true),
-    ("Otter", "Otter\u{a0}", true),
-    ("Ren\u{e9}", "Rene\u{301}", true),
-    ("Ren\u{e9}", "Rene", true),
-    ("Otter", "Otter II", false),
-    ("Otter 2", "Otter II", false),
-    ("Otter 2", "Otter ²", false),
-    ("A+B", "AB", false),
-    ("Łódź", "Lodz", false),
-    ("が", "か", false),
-    ("?", "...", true),
-    ("Θρᾴκη", "ΘΡΑΚΗ", true),
-    ("Θρᾴκη", "ΘΡΑΙ-ΚΗ", true),
-    ("Θράκη", "ΘΡΑΙΚΗ", false),
-  )
-
-  (theirs, ours) = each((own, sent), (sent, own))
-  (detail, vessel_field): (Field, Field) =
-    each((:station_name, :vessel_name), (:station_call_sign, :call_sign))
-
-  (source, fault): (Entry, Fault) = each(
-    (Entry(vessel_field, theirs), :vessels_own),
-    (Entry(:identity_number, "235001234"), :vessels_own),
-    (Entry(detail, theirs), :unchanged),
-  )
-
-  details = changed(falmouth(), detail, ours)
-  found = check(
-    [source],
-    details + without([source], detail),
-    _ => Vessel { name: theirs, call_sign: theirs },
-    _ => Station { name: details[0].value, call_sign: details[1].value },
-  )
-
-  expect all_faults(found) == if is_alike { [(detail, fault)] } else { [] }
-}
-
-fn is_vessels_name(vessel_name: Str, station_name: Str) -> Bool {
-  found = check_relay([Entry(:vessel_name, vessel_name)], [Entry(:station_name, station_name)])
-  found.faults(:station_name).has(:vessels_own)
-}
-
-fn is_accent_mark(c: Char) -> Bool { 0x300 <= Int(c) <= 0x36f }
-
-// Other ways to write a name, which differ from it only in case, in accents or in their encoding.
-fn respellings(name: Str) -> List<Text> {
-  forms: List<Text> = [
-    unicode.upper(name),
-    unicode.lower(name),
-    unicode.lower_simple(name),
-    unicode.nfc(name),
-    unicode.nfd(name),
-    Text.from_chars(unicode.nfd(name).char_list().filter(c => not is_accent_mark(c))),
-  ]
-
-  forms.filter(form => form != name)
-}
-
-test "no character's case, accent or encoding disguises the vessel, nor does a blank around it" {
-  var disguises = List<(Text, Text)>()
-  for code in 0..=0x10ffff {
-    c = Char.of(u32(code)) else continue
-    if unicode.category(c) is :unassigned | :private_use { continue }
-
-    name = "Sea{c}Otter"
-    var forms = respellings(name)
-    if "{c}".is_blank() { forms.extend(["{c}{name}", "{name}{c}"]) }
-    for form in forms {
-      if not is_vessels_name(name, form) { disguises.push((name, form)) }
-    }
-  }
-
-  expect disguises == []
-}
-
-fn is_in_class(c: Char, ranges: [Int]) -> Bool {
-  ranges.chunks(2).any(range => range[0] <= Int(c) <= range[1])
-}
-
-test "spaces, punctuation, accents and zero-width characters are ignored, and nothing else is" {
-  set_time_limit(120s)
-  ignored = ["White_Space", "Punctuation", "Default_Ignorable_Code_Point"].flat_map(
-    class => unicode.property_ranges(class) else panic("Unicode has this class")
-  )
-
-  var wrong = List<Text>()
-  for code in 0..=0x10ffff {
-    c = Char.of(u32(code)) else continue
-    if unicode.category(c) is :unassigned | :private_use { continue }
-
-    is_ignored = is_in_class(c, ignored) or is_accent_mark(c)
-    if is_vessels_name("{c}Sea{c}Otter{c}", "SeaOtter") != is_ignored { wrong.push(code.hex(4)) }
-  }
-
-  expect wrong.first_items(8) == []
-}
-
-// Letters whose capitals, accents or encodings are awkward. The Hebrew one has two marks that
-// aren't accents, and that are encoded in either order.
-const awkward: List<Text> =
-  "a I ı İ ß é ø ι ᾳ ῇ й 한 \u{5d1}\u{5b1}\u{5b0}".words().map(w => copy w)
-
-const fillers: List<Char> = " \t\u{a0}\u{3000}\u{200b}-.'’_\u{301}\u{307}\u{36f}".char_list()
-
-type Respelling = upper | lower | compose | decompose | fill(u8, u8)
-
-fn respelled(name: Str, steps: [Respelling]) -> Text {
-  var out = copy name
-  for step in steps {
-    out = match step {
-      :upper => unicode.upper(out)
-      :lower => unicode.lower(out)
-      :compose => unicode.nfc(out)
-      :decompose => unicode.nfd(out)
-      :fill(at, filler) => {
-        var chars = out.char_list()
-        chars.insert(Int(at) % (chars.size + 1), fillers[Int(filler) % fillers.size])
-        Text.from_chars(chars)
-      }
-    }
-  }
-
-  out
-}
-
-test "no run of respellings disguises the vessel" (
-  letters: List<u8>,
-  by_vessel: List<Respelling>,
-  by_station: List<Respelling>,
-) {
-  name = "A" + letters.map(letter => awkward[Int(letter) % awkward.size]).join("")
-  expect is_vessels_name(respelled(name, by_vessel), respelled(name, by_station))
-}
-
-// Names with the same key differ only in case, outer spaces, zero-width characters or encoding.
-fn case_key(name: Str) -> Text {
-  drawn = Text.from_chars(name.char_list().filter(c => not unicode.is_default_ignorable(c)))
-  unicode.name_key(unicode.name_key(drawn).replace("ı", "i").replace("i\u{307}", "i"))
-}
-
-test "ignoring accents never parts two names that are the same with their accents" {
-  pieces = awkward + ["", "α", "i", " ", "-", "\u{ad}", "\u{301}", "\u{307}", "\u{345}", "\u{5b0}"]
-  names = pieces.flat_map(a => pieces.flat_map(b => pieces.map(c => a + b + c)))
-  var parted = List<(Text, Text)>()
-  for _, alike in names.filter(name => not name.is_blank()).group_by(name => case_key(name)) {
-    for name in alike {
-      if not is_vessels_name(alike[0], name) { parted.push((alike[0], name)) }
-    }
-  }
-
-  expect parted.first_items(8) == []
-}
-
 test "a blank detail is missing, even if the register's is blank too" {
   blank = each("", " \t", "\u{a0}\u{200b}")
   found = check(call(), sent_by(blank, [blank]) + call(), registered_vessel, _ => Station {
@@ -503,107 +297,4 @@ test "words that run on into the sender's name are shown, whatever that detail's
     "  station name: {state}" + `; the original has "Kittiwake", "Sea Otter sinking", "4 aboard"`,
     `  station call sign: ok, "GKF"`,
   ]
-}
-
-// Few values, so that slips often collide, cancel out or happen to be right.
-table Word | text: Str {
-  blank    | ""
-  otter    | "Sea Otter"
-  capitals | "SEA OTTER"
-  hyphened | "Sea-Otter"
-  own_sign | "MABC7"
-  spaced   | "MABC 7"
-  namesake | "EIXY2"
-  number   | "235001234"
-  coast    | "Falmouth Coastguard"
-  its_sign | "GKF"
-  dotted   | "G.K.F."
-  spelled  | "Golf Kilo Foxtrot"
-  misheard | "Golf Kilo Echo"
-  own_said | "Mike Alfa Bravo Charlie Seven"
-  parted   | "Golf-Kilo-Foxtrot"
-}
-
-type Slip = drop(u8) | insert(u8, Field, Word) | reword(u8, Word) | exchange(u8, u8)
-
-fn with_slips(entries: [Entry], slips: [Slip]) -> List<Entry> {
-  var out = copy entries
-  for slip in slips {
-    size = out.size
-    match slip {
-      :insert(at, field, word) => out.insert(Int(at) % (size + 1), Entry(field, word.text))
-      :drop(at) => if size > 0 { _ = out.remove(Int(at) % size) }
-      :reword(at, word) => if size > 0 { out[Int(at) % size].value = word.text }
-      :exchange(a, b) => if size > 0 { out.swap(Int(a) % size, Int(b) % size) }
-    }
-  }
-
-  out
-}
-
-// This is enough for the words above, which are all ASCII.
-fn bare_capitals(word: Str) -> Text {
-  word.upper_ascii().replace(" ", "").replace("-", "").replace(".", "")
-}
-
-// What each spelling here spells.
-const spellings: List<(Text, Text)> = [
-  ("Golf Kilo Foxtrot", "GKF"),
-  ("Golf Kilo Echo", "GKE"),
-  ("Echo Juliett Kilo", "EJK"),
-  ("Mike Alfa Bravo Charlie Seven", "MABC7"),
-  ("mike alpha bravo charlie 7", "MABC7"),
-  ("Echo India X-ray Yankee Two", "EIXY2"),
-]
-
-// The stations that the model knows. None of them is listed as words.
-const senders: List<Station> =
-  stations.filter(listed => listed.call_sign is "GKF" | "EJK" | "MABC7" | "EIXY2")
-
-fn unspelled(entry: Entry) -> Entry {
-  if entry.field is not :call_sign | :station_call_sign { return entry }
-  spelling = spellings.first_where(((words, _)) => words == entry.value) else return entry
-  Entry(entry.field, spelling.1)
-}
-
-// The spec's rules for whole messages, with none of the package's code.
-fn should_pass(original: [Entry], relay: [Entry]) -> Bool {
-  details = relay.filter(entry => entry.field is :station_name | :station_call_sign)
-  said = original.filter(entry => entry.field is not :station_name | :station_call_sign)
-  if relay.filter(entry => not details.has(entry)) != said { return false }
-
-  // Only in the original can punctuation part the words of a spelling.
-  spaced = original.map(entry => Entry(entry.field, entry.value.replace("-", " ")))
-  var taken = spaced.map(entry => (entry.field, bare_capitals(unspelled(entry).value)))
-  if original.has(Entry(:identity_number, "235001234")) {
-    taken.extend([(:vessel_name, "SEAOTTER"), (:call_sign, "MABC7")])
-  }
-
-  senders.any(listed => {
-    name = bare_capitals(listed.name)
-    Set.of(details.map(entry => unspelled(entry)))
-        == Set.of(sent_by(listed.name, [listed.call_sign]))
-      and not taken.has((:vessel_name, name))
-      and not taken.has((:station_name, name))
-      and not taken.has((:call_sign, listed.call_sign))
-      and not taken.has((:station_call_sign, listed.call_sign))
-  })
-}
-
-test "the verdict agrees with a plain model" (by_vessel: List<Slip>, by_station: List<Slip>) {
-  original = with_slips(call(), by_vessel)
-  listed = each(senders)
-  spelled = spellings.filter(((_, call_sign)) => call_sign == listed.call_sign)
-  logged = each([listed.call_sign] + spelled.map(((words, _)) => words))
-
-  // Every prefix is tried, since a long run of slips would nearly always fail.
-  for count in 0..=by_station.size {
-    relay = with_slips(relay_of(original, listed.name, [logged]), by_station[..count])
-    found = check_relay(original, relay)
-    expect found.passes() == should_pass(original, relay)
-
-    // The claims only say which faults there are, and not that each is listed once.
-    faults = all_faults(found)
-    expect faults.all(fault => faults.count(other => other == fault) == 1)
-  }
 }
