@@ -1,3 +1,5 @@
+import ./tests/characters { all_characters, exceptions }
+
 fn shown(field: Field, original: [Text], relayed: [Text], faults: [Fault]) -> Text {
   "{Line { field, original, relayed, faults }}"
 }
@@ -146,19 +148,17 @@ test "each kind of character that can't be seen is spelled out, and no letter is
 }
 
 test "a character is only printed as itself if it has a shape, and each letter with one is" {
-  var wrong = List<Text>()
-  for code in 0..=0x10ffff {
-    c = Char.of(u32(code)) else continue
+  wrong = exceptions(all_characters(), c => {
     kind = unicode.category(c).label
-    is_spelled_out = quoted("{c}") == "\"\\u\{{code.hex(4)}}\""
+    is_spelled_out = quoted("{c}") == "\"\\u\{{Int(c).hex(4)}}\""
     if kind.starts_with("C") or kind.starts_with("Z") or unicode.is_default_ignorable(c) {
-      if is_spelled_out == (c == ' ') { wrong.push(code.hex(4)) }
-    } else if kind.starts_with("L") and is_spelled_out {
-      wrong.push(code.hex(4))
+      is_spelled_out == (c != ' ')
+    } else {
+      not (kind.starts_with("L") and is_spelled_out)
     }
-  }
+  })
 
-  expect wrong.first_items(8) == []
+  expect wrong == []
 }
 
 // Each is the end of the relay's value, the end of the right one, and how their first characters
@@ -216,15 +216,13 @@ test "a line points to nothing if only the number of values differs" (
 
 test "whichever character a line points to is printed in ASCII, and reads back as itself" {
   set_time_limit(120s)
-  var wrong = List<Text>()
-  for code in 0..=0x10ffff {
-    c = Char.of(u32(code)) else continue
+  wrong = exceptions(all_characters(), c => {
     (_, pointer) = shown(:position, [""], ["{c}"], [:altered]).cut_text(" (character 1: ")
     side = (pointer else "").trim_suffix(" instead of nothing)")
-    is_plain = side.bytes.all(byte => byte is ' '..='~')
-    if not is_plain or unquoted(side) != "{c}" { wrong.push(code.hex(4)) }
-    if c is ' '..='~' and side != quoted("{c}") { wrong.push(code.hex(4)) }
-  }
+    side.bytes.all(byte => byte is ' '..='~')
+      and unquoted(side) == "{c}"
+      and (c is not ' '..='~' or side == quoted("{c}"))
+  })
 
-  expect wrong.first_items(8) == []
+  expect wrong == []
 }

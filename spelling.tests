@@ -1,4 +1,4 @@
-import unicode
+import ./tests/characters { characters_up_to, characters_with, exceptions }
 
 // The words are written out again, so that a slip in the table is noticed.
 const letters = "Alfa Alpha Bravo Charlie Delta Echo Foxtrot Golf Hotel India Juliett Juliet Kilo "
@@ -40,18 +40,15 @@ test "a spelling is two or more of the words, and nothing else" {
 }
 
 test "any white space may stand between and around the words, and no other character may" {
-  spaces = unicode.property_ranges("White_Space") else panic("Unicode has this class")
-  var wrong = List<Text>()
-  for code in 0..=0xffff {
-    c = Char.of(u32(code)) else continue
-    is_space = spaces.chunks(2).any(range => range[0] <= code <= range[1])
-    for logged in ["{c}Golf Kilo", "Golf{c}Kilo", "Golf {c}{c} Kilo", "Golf Kilo{c}"] {
-      expected: Text? = if is_space { "GK" } else { none }
-      if spelled_by(logged) != expected { wrong.push(code.hex(4)) }
-    }
-  }
+  spaces = characters_with(["White_Space"])
+  wrong = exceptions(characters_up_to(0xffff), c => {
+    expected: Text? = if spaces.has(c) { "GK" } else { none }
+    ["{c}Golf Kilo", "Golf{c}Kilo", "Golf {c}{c} Kilo", "Golf Kilo{c}"].all(
+      logged => spelled_by(logged) == expected
+    )
+  })
 
-  expect wrong.first_items(8) == []
+  expect wrong == []
 }
 
 test "a word with a character more or less is only known if it's in the alphabet too" {

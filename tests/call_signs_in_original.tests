@@ -1,6 +1,6 @@
 // When a call sign in the original, the vessel's or its sender's, is the relaying station's.
 import mayday { Entry, Fault, Field, Report, Station }
-import unicode
+import ./characters { characters_with, defined_characters, exceptions }
 import ./helpers { all_faults, call, changed, check_sender, listed_station, relay_of }
 
 fn last_line(found: Report) -> Text { "{found}".lines()[10] }
@@ -183,20 +183,12 @@ fn is_vessels_call_sign(vessel: Str, call_sign: Str) -> Bool {
 
 test "white space and punctuation part the words of the original's spelling, and nothing else does" {
   set_time_limit(120s)
-  parting = ["White_Space", "Punctuation"].flat_map(
-    class => unicode.property_ranges(class) else panic("Unicode has this class")
-  )
+  parting = characters_with(["White_Space", "Punctuation"])
+  wrong = exceptions(defined_characters(), c => {
+    is_vessels_call_sign("Golf{c}Kilo", "GK") == parting.has(c)
+  })
 
-  var wrong = List<Text>()
-  for code in 0..=0x10ffff {
-    c = Char.of(u32(code)) else continue
-    if unicode.category(c) is :unassigned | :private_use { continue }
-
-    is_parting = parting.chunks(2).any(range => range[0] <= code <= range[1])
-    if is_vessels_call_sign("Golf{c}Kilo", "GK") != is_parting { wrong.push(code.hex(4)) }
-  }
-
-  expect wrong.first_items(8) == []
+  expect wrong == []
 }
 
 table Spoken | word: Str | symbol: Str {

@@ -1,6 +1,7 @@
 // When the station's name or call sign sounds the same as the vessel's, or the last sender's.
 import mayday { Entry, Fault, Field, Report, Station, Vessel, check }
 import unicode
+import ./characters { characters_with, defined_characters, exceptions }
 import ./helpers {
   all_faults, call, changed, check_relay, check_sender, falmouth, relay_of, sent_by, without,
 }
@@ -116,42 +117,24 @@ fn respellings(name: Str) -> List<Text> {
 }
 
 test "no character's case, accent or encoding disguises the vessel, nor does a blank around it" {
-  var disguises = List<(Text, Text)>()
-  for code in 0..=0x10ffff {
-    c = Char.of(u32(code)) else continue
-    if unicode.category(c) is :unassigned | :private_use { continue }
-
+  wrong = exceptions(defined_characters(), c => {
     name = "Sea{c}Otter"
     var forms = respellings(name)
     if "{c}".is_blank() { forms.extend(["{c}{name}", "{name}{c}"]) }
-    for form in forms {
-      if not is_vessels_name(name, form) { disguises.push((name, form)) }
-    }
-  }
+    forms.all(form => is_vessels_name(name, form))
+  })
 
-  expect disguises == []
-}
-
-fn is_in_class(c: Char, ranges: [Int]) -> Bool {
-  ranges.chunks(2).any(range => range[0] <= Int(c) <= range[1])
+  expect wrong == []
 }
 
 test "spaces, punctuation, accents and zero-width characters are ignored, and nothing else is" {
   set_time_limit(120s)
-  ignored = ["White_Space", "Punctuation", "Default_Ignorable_Code_Point"].flat_map(
-    class => unicode.property_ranges(class) else panic("Unicode has this class")
-  )
+  ignored = characters_with(["White_Space", "Punctuation", "Default_Ignorable_Code_Point"])
+  wrong = exceptions(defined_characters(), c => {
+    is_vessels_name("{c}Sea{c}Otter{c}", "SeaOtter") == (ignored.has(c) or is_accent_mark(c))
+  })
 
-  var wrong = List<Text>()
-  for code in 0..=0x10ffff {
-    c = Char.of(u32(code)) else continue
-    if unicode.category(c) is :unassigned | :private_use { continue }
-
-    is_ignored = is_in_class(c, ignored) or is_accent_mark(c)
-    if is_vessels_name("{c}Sea{c}Otter{c}", "SeaOtter") != is_ignored { wrong.push(code.hex(4)) }
-  }
-
-  expect wrong.first_items(8) == []
+  expect wrong == []
 }
 
 // Letters whose capitals, accents or encodings are awkward. The Hebrew one has two marks that
