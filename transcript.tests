@@ -255,7 +255,7 @@ test "a plain MAYDAY ends the heading" {
   expect said("Mayday relay mayday this is Tern") == ["vessel name: Tern"]
 }
 
-test "so does any cue but THIS IS, CALL SIGN and MMSI, and a heading never starts later" {
+test "any cue but THIS IS, CALL SIGN and MMSI ends the heading, which never starts later" {
   words = each(opening_cues.map(cue => "{cue.0} 7") + ["this is 7 persons on board", "7", "over"])
   lasts = words is "this is 7" | "call sign 7" | "mmsi 7" | "7" | "over"
   expect said("\n. Mayday relay\n{words}\nMayday relay call sign GKF").last()
@@ -281,7 +281,7 @@ test "a vessel that relays its own call isn't left out as a repeat of the statio
   expect found.failed_fields().all(field => found.faults(field) == [:vessels_own])
 }
 
-test "the limits that README.md gives are real" {
+test "words with no cue run on, and a cue is taken at its word, as README.md warns" {
   expect said("Mayday Tern. Taking water") == ["vessel name: Tern. Taking water"]
   expect said("Mayday Tern Tern Tern") == ["vessel name: Tern Tern Tern"]
   expect said("Mayday Tern, taking water") == ["vessel name: Tern", "vessel name: taking water"]

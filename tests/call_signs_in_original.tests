@@ -3,7 +3,7 @@ import mayday { Entry, Fault, Field, Report, Station }
 import ./characters { characters_with, defined_characters, exceptions }
 import ./helpers { all_faults, call, changed, check_sender, listed_station, relay_of }
 
-fn last_line(found: Report) -> Text { "{found}".lines()[10] }
+fn last_line(report: Report) -> Text { "{report}".lines()[10] }
 
 test "a spelling in the original is no disguise, however the relay gives the call sign" {
   theirs = "mike delta echo foxtrot 2"
@@ -115,7 +115,8 @@ table Logged       | text: Str            | sound: Str        | in_original: Str
   like_helicopter  | "india juliet"       | "INDIAJULIET"     | "IJ"             | "IJ"
 }
 
-// The ticket's rule for one call sign in the original, with none of the package's code.
+// Whether a relay gives one of the original's call signs as its own, by none of the package's code.
+// It does if they sound the same as they were logged, or if they stand for the same call sign.
 fn is_given_in(relayed: [Logged], theirs: Logged) -> Bool {
   entry = listed_station(relayed[0].text) else listed_station(relayed[0].in_relay else "")
   relayed.any(ours => {
@@ -168,7 +169,7 @@ test "punctuation in the vessel's spelling doesn't let it pass as its own relay"
   expect hyphened.faults(:station_call_sign) == [:no_register_entry]
 }
 
-test "nor does it hide that the last sender's call sign was left unchanged" {
+test "punctuation in the last sender's spelling doesn't hide an unchanged call sign" {
   found = check_sender([Entry(:station_call_sign, "Alfa-Juliett-X-ray-Nine")], "Puffin", ["AJX9"])
   expect not found.passes()
   expect last_line(found)
@@ -227,7 +228,7 @@ test "no run of gaps between or around its words disguises a spelling in the ori
   expect not is_vessels_call_sign(logged, call_sign + "A")
 }
 
-test "no other disguise of a spelling is seen" {
+test "words that are run together, broken up or mixed with others spell nothing in the original" {
   (vessel, call_sign) = each(
     ("Kilo.", "K"),
     ("Golf, K, Foxtrot", "GKF"),

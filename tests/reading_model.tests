@@ -209,6 +209,6 @@ test "a drawn transcript is read as the model reads it" (steps: List<(u8, u8)>) 
   }
 }
 
-test "so is any text at all" (text: Text) {
+test "any text at all is read as the model reads it" (text: Text) {
   expect_as_modeled(each("", "Mayday ", "Mayday relay this is ") + text)
 }
