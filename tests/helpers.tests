@@ -44,6 +44,7 @@ pub const stations: List<Station> = [
   Station { name: "Gannet", call_sign: "K" },
   Station { name: "Rescue Helicopter", call_sign: "India Juliet" },
   Station { name: "Petrel", call_sign: "IJ" },
+  Station { name: "O'Brien", call_sign: "EI22" },
 ]
 
 // Falmouth is also found by its former call sign.
@@ -67,6 +68,10 @@ pub fn check_relay(original: [Entry], relay: [Entry]) -> Report {
 // Checks a relay that's faithful to the vessel, and comes from this station.
 pub fn check_sender(original: [Entry], name: Str, call_signs: [Str]) -> Report {
   check_relay(original, relay_of(original, name, call_signs))
+}
+
+pub fn check_transcripts(original: Str, relay: Str) -> Report {
+  check_relay(mayday.read_transcript(original).message(), mayday.read_transcript(relay).message())
 }
 
 // Lists every fault, so that a test also notices one that it didn't expect.

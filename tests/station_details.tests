@@ -1,8 +1,8 @@
 // The relaying station's name and call sign, which a relay has to fill in afresh.
-import mayday { Entry, Report, Station, check, read_transcript }
+import mayday { Entry, Report, Station, check }
 import ./helpers {
-  all_faults, call, changed, check_relay, check_sender, falmouth, listed_station, printed_line,
-  registered_vessel, sent_by, without,
+  all_faults, call, changed, check_relay, check_sender, check_transcripts, falmouth, listed_station,
+  printed_line, registered_vessel, sent_by, without,
 }
 
 // Checks a relay that's faithful to the vessel, and has these station details.
@@ -109,7 +109,7 @@ test "a relay of a relay has to replace the earlier station's details" {
 }
 
 fn last_two_lines(original: Str, relay: Str) -> (Bool, List<Text>) {
-  found = check_relay(read_transcript(original).message(), read_transcript(relay).message())
+  found = check_transcripts(original, relay)
   (found.passes(), "{found}".lines().last_items(2).map(line => copy line))
 }
 

@@ -114,6 +114,22 @@ test "two fields that change places are both reported" {
   expect all_faults(found) == [(first, :reordered(second)), (second, :reordered(first))]
 }
 
+test "each of three fields that are relayed in reverse has changed places with both others" {
+  original: List<Entry> = [
+    Entry(:vessel_name, "Tern"),
+    Entry(:position, "50 06 N"),
+    Entry(:persons_on_board, "4"),
+  ]
+  report = "{check_repeat(original, original.reversed())}"
+  lines = report.lines()
+  expect lines[0] == "FAIL: vessel name, position, persons on board"
+  expect [lines[1], lines[4], lines[7]] == [
+    "  vessel name: changed places with position; changed places with persons on board",
+    "  position: changed places with vessel name; changed places with persons on board",
+    "  persons on board: changed places with vessel name; changed places with position",
+  ]
+}
+
 test "a field can be both altered and reordered, while another is dropped" {
   relayed = without(changed(swapped(call(), 2, 3), :position, "off the Lizard"), :vessel_name)
   expect all_faults(check_repeat(call(), relayed)) == [
