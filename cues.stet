@@ -2,38 +2,64 @@
 import ./message { Field }
 import ./reading_rules { is_in_set_phrase, is_set_phrase }
 
-// A clause's words in `start..end`, which are neither skipped nor a cue. There are none if a cue
-// has no value. `field` is none if it depends on what came before, and `is_closed` says that the
-// cue follows the words, so nothing can continue them.
-pub data Part { field: Field?, start: Size, end: Size, is_closed: Bool = false }
+// What a clause holds, as far as its own words can tell.
+pub type Clause =
+  // Every word is skipped.
+  | skipped
+  // It has a cue, but no words for that to introduce.
+  | cue_without_value
+  // A cue, or a skipped phrase that opens the clause, gives the other words their field.
+  | introduced(Part)
+  // It has no set phrase, so what its words are depends on what came before.
+  | bare
 
-// Returns none if the whole clause is skipped. `is_heading` is true for as long as a relay's
-// heading lasts, in which the station speaks for itself.
-pub fn part_of(clause: [Text], edit is_heading: Bool) -> Part? {
-  claim if result is some(part) { part.start <= part.end <= clause.size }
-  claim every at in 0..clause.size {
-    (result is some(part) and part.start <= at < part.end) or is_in_set_phrase(clause, at)
+// A clause's words in `start..end`, which are neither skipped nor a cue. `is_closed` says that the
+// cue follows the words, so nothing can continue them.
+pub data Part { field: Field, start: Size, end: Size, is_closed: Bool = false }
+
+// `is_heading` is true for as long as a relay's heading lasts, in which the station speaks for
+// itself.
+pub fn read_clause(words: [Text], edit is_heading: Bool) -> Clause {
+  claim if result is :introduced(part) { part.start < part.end <= words.size }
+  claim every at in 0..words.size {
+    result is :bare
+      or (result is :introduced(part) and part.start <= at < part.end)
+      or is_in_set_phrase(words, at)
   }
 
-  var start = 0, uncued: Field? = none
-  while opener_of(clause[start..]) is some(opener) {
+  var start = 0, last_opener: Opener? = none
+  while opener_of(words[start..]) is some(opener) {
     start += opener.size
-    uncued = opener.introduces
+    last_opener = opener
     if opener == :mayday { is_heading = false }
   }
 
-  rest = clause[start..]
-  if rest is [] | ["OVER"] { return none }
-  if is_heading and rest is ["MMSI" | "MMSI:", number] and is_nine_digits(number) { return none }
-
-  cue = cue_of(rest) else return Part { field: uncued, start, end: clause.size }
-  if cue.in_heading is none { is_heading = false }
-  Part {
-    field: if is_heading { cue.in_heading } else { cue.field },
-    start: start + cue.before,
-    end: clause.size - cue.after,
-    is_closed: cue.after > 0,
+  rest = words[start..]
+  if rest is [] | ["OVER"] { return :skipped }
+  if is_heading and rest is ["MMSI" | "MMSI:", number] and is_nine_digits(number) {
+    return :skipped
   }
+
+  cue = cue_of(rest) else {
+    opener = last_opener else return :bare
+    return :introduced(Part { field: opener.introduces, start, end: words.size })
+  }
+
+  if cue.before + cue.after == rest.size { return :cue_without_value }
+  field = match cue.in_heading {
+    some(in_heading) if is_heading => in_heading
+    else => {
+      is_heading = false
+      cue.field
+    }
+  }
+
+  :introduced(Part {
+    field,
+    start: start + cue.before,
+    end: words.size - cue.after,
+    is_closed: cue.after > 0,
+  })
 }
 
 fn is_nine_digits(word: Str) -> Bool { word.size == 9 and word.bytes.all(byte => byte.is_digit()) }

@@ -1,6 +1,6 @@
 // Reads a message from the words that were logged, leaving each value just as it was written.
 import ./clauses { Word, clause_size, words_of }
-import ./cues { Opener, opener_of, part_of }
+import ./cues { Opener, opener_of, read_clause }
 import ./message { Entry, Field }
 import ./reading_lemmas { phrases_stay_whole }
 import ./reading_rules {
@@ -60,7 +60,7 @@ pub fn values_in(lines: [Str]) -> List<Value> fails Refusal {
     invariant every value in values { value.line <= index and is_at_its_place(value, lines) }
 
     chars = line.char_list()
-    spans = spans_in(chars, edit is_heading) else fail :cue_without_value(index + 1)
+    spans = spans_in(chars, index + 1, edit is_heading)
     values.extend(values_at(spans, chars, index + 1))
   }
 
@@ -98,16 +98,17 @@ spec fn keep_first_words(spans: [Span], words: [Word], count: Int) -> Bool {
   }
 }
 
-// Returns none if a cue has no value.
-fn spans_in(line: [Char], edit is_heading: Bool) -> List<Span>? {
-  claim if result is some(found) { are_apart(found, line.size) }
-  claim if result is some(found) { keep_first_words(found, words_of(line), words_of(line).size) }
+// What a bare clause would do, if one came next.
+type Bare = begins(Field) | continues_last_value
+
+fn spans_in(line: [Char], line_number: Int, edit is_heading: Bool) -> List<Span> fails Refusal {
+  claim if succeeds { are_apart(result, line.size) }
+  claim if succeeds {
+    keep_first_words(result, words_of(line), words_of(line).size)
+  }
 
   words = words_of(line)
-  var spans = List<Span>(), done = 0
-
-  // The field that words without a cue would begin, or none if they'd continue the last value.
-  var next: Field? = :other_information
+  var spans = List<Span>(), done = 0, bare = Bare.begins(:other_information)
   while done < words.size {
     invariant keep_first_words(spans, words, done)
     invariant are_apart(spans, if done == 0 { 0 } else { words[done - 1].end })
@@ -116,27 +117,37 @@ fn spans_in(line: [Char], edit is_heading: Bool) -> List<Span>? {
     proof phrases_stay_whole(capitals_of(words), done, done + clause.size)
     prove capitals_of(words)[done..done + clause.size] == clause.map(word => word.capitals)
     done += clause.size
-    part = part_of(clause.map(word => word.capitals), edit is_heading) else {
-      next = :other_information
-      continue
-    }
+    match read_clause(clause.map(word => word.capitals), edit is_heading) {
+      :skipped => bare = :begins(:other_information)
+      :cue_without_value => fail :cue_without_value(line_number)
+      :introduced(part) => {
+        last = clause[part.end - 1]
+        spans.push(Span { field: part.field, start: clause[part.start].start, end: last.end })
+        bare = if part.is_closed {
+          :begins(:other_information)
+        } else {
+          bare_after(part.field, last.mark)
+        }
+      }
+      :bare => {
+        last = clause[clause.size - 1]
+        match bare {
+          :begins(field) => spans.push(Span { field, start: clause[0].start, end: last.end })
+          :continues_last_value => spans[spans.size - 1].end = last.end
+        }
 
-    if part.start == part.end { return none }
-    last = clause[part.end - 1]
-    if (part.field else next) is some(field) {
-      spans.push(Span { field, start: clause[part.start].start, end: last.end })
-    } else {
-      spans[spans.size - 1].end = last.end
-    }
-
-    next = if part.is_closed {
-      :other_information
-    } else {
-      another_name(spans[spans.size - 1].field, last.mark)
+        bare = bare_after(spans[spans.size - 1].field, last.mark)
+      }
     }
   }
 
   spans
+}
+
+// A comma after a name leads to another name. Any other value runs on.
+fn bare_after(field: Field, mark: Char?) -> Bare {
+  is_name = field is :vessel_name | :station_name
+  if is_name and mark == ',' { :begins(field) } else { :continues_last_value }
 }
 
 fn values_at(spans: [Span], chars: [Char], line: Int) -> List<Value> {
@@ -156,15 +167,11 @@ fn values_at(spans: [Span], chars: [Char], line: Int) -> List<Value> {
   })
 }
 
+// This is only here for its claim, without which `values_at` can't be proved.
 fn text_of(chars: [Char]) -> Text {
   claim chars_of(result) == chars
 
   Text.from_chars(chars)
-}
-
-// A comma after a name leads to another name.
-fn another_name(field: Field, mark: Char?) -> Field? {
-  if field is :vessel_name | :station_name and mark == ',' { field } else { none }
 }
 
 // Calls repeat who's calling, and a relay needn't do so as often.
