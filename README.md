@@ -174,7 +174,7 @@ These rules can't fit every call, and the reader doesn't guess further. So show 
 - **Nothing is tidied.** "four" isn't "4", and a byte order mark before MAYDAY gets the transcript refused. One transcript is one message, so split a log of several calls first.
 
 ## The report
-`passes()` is true if no field has a fault. `failed_fields()` lists the fields that have one, `faults(field)` says what's wrong with a field, and `lines` has each field's original values, relayed values and faults. A printed report spells out control and invisible characters, as in `\u{00a0}`.
+`passes()` is true if no field has a fault. `failed_fields()` lists the fields that have one, `faults(field)` says what's wrong with a field, and `lines` has each field's original values, relayed values and faults. A printed report escapes control and invisible characters, as in `\u{00a0}`.
 
 | Fault | For | Meaning |
 |-|-|-|
@@ -191,7 +191,7 @@ If the original gives a station name or a station call sign, that detail's print
 
 The words of an `altered` or `differs_from_register` fault are followed by the first difference, as in `(character 2: "\u{0410}" instead of "A")`.
 - The relay's character comes first, and then the original's or the register's. Characters are Unicode code points, counted from 1.
-- Anything outside printable ASCII is spelled out there. A value that has already ended is `nothing`.
+- Anything outside printable ASCII is escaped there. A value that has already ended is `nothing`.
 - Repeated values are paired in order with the original's, or each with the register's, and the line points into the first pair that differs. It gives that pair's number, as in `(value 2, character 5: …)`, if the relay repeats the field, or if the original does and it's one of the vessel's.
 - If only the number of values differs, nothing is added.
 - A station call sign that spells the entry's doesn't differ from it. If the first one that does differ is spelled, nothing is added.
@@ -254,7 +254,7 @@ The proofs are about calls that return, so they don't cover running out of memor
 - That white space and punctuation part the words of a spelling in the original, and nothing else does. Every character that Unicode defines is tried.
 - The order of a line's faults, and that none is listed twice.
 - The words of a printed line, the fields' labels, and the order of the values that it quotes.
-- That a quoted value reads back whole, and that control and invisible characters are spelled out.
+- That a quoted value reads back whole, and that control and invisible characters are escaped.
 - The words that point to a difference, including their numbers and where they stand in the line, and that the two sides never print alike. Every character is printed and read back.
 - Which field a transcript's words go to, where each value starts and ends, that repeats are left out, and when a transcript is refused. The reader is compared with a slow model of the rules (tests/reading_model.tests), on drawn transcripts and on every run of three from a list of phrases.
 - That transcripts of several megabytes are read (test/large_transcript.stet). Five take about a second together, but the test doesn't time them.

@@ -75,8 +75,9 @@ pub fn check<E>(
   // Another slip never hides that what the vessel said first now comes second.
   claim if succeeds { reports_every_swap(result, original, relay) }
 
-  vessels = keys_of(original, :identity_number).filter_map(number => find_vessel(number))
-  call_signs = keys_of(relay, :station_call_sign)
+  vessels =
+    non_blank_values_of(original, :identity_number).filter_map(number => find_vessel(number))
+  call_signs = non_blank_values_of(relay, :station_call_sign)
   listed = if call_signs.first() is some(logged) { look_up(logged, find_station) } else { none }
 
   // Only the list can tell whether the original's "India Juliet" is IJ, or another station.
@@ -110,12 +111,15 @@ fn spellings_in_original(original: [Entry], meant: [Text]) -> List<Text> {
   claim identical(result, spelled_in_original(original, meant))
   claim every words in result { not words.is_blank() }
 
-  station.spellings_of(meant, keys_of(original, :call_sign) + keys_of(original, :station_call_sign))
+  station.spellings_of(
+    meant,
+    non_blank_values_of(original, :call_sign) + non_blank_values_of(original, :station_call_sign),
+  )
 }
 
 // The values of a field that can be looked up. A blank could find any boat that has no number, or
 // no call sign.
-fn keys_of(entries: [Entry], field: Field) -> List<Text> {
+fn non_blank_values_of(entries: [Entry], field: Field) -> List<Text> {
   claim result == filled_in(entries, field)
 
   values_of(entries, field).filter(value => not value.is_blank())
@@ -190,7 +194,7 @@ fn name_faults(original: [Entry], relay: [Entry], records: Records) -> List<Faul
   own_names = values_of(original, :vessel_name) + records.vessels.map(own => own.name)
   station.faults(
     :station_name,
-    given: names,
+    values: names,
     listed: records.listed?.name,
     is_vessels_own: any_sound_alike(names, own_names),
     is_unchanged: any_sound_alike(names, values_of(original, :station_name)),
@@ -203,7 +207,7 @@ fn call_sign_faults(original: [Entry], relay: [Entry], records: Records) -> List
   heard = call_signs + call_signs_meant(relay, records.listed)
   station.faults(
     :station_call_sign,
-    given: call_signs,
+    values: call_signs,
     listed: records.listed?.call_sign,
     is_vessels_own: is_among(values_of(original, :call_sign), heard, records.spellings)
       or any_sound_alike(heard, records.vessels.map(own => own.call_sign)),
@@ -220,33 +224,34 @@ fn is_among(theirs: [Text], heard: [Text], spellings: [Text]) -> Bool {
 }
 
 // Whether a report has exactly the right faults for each field that a relay has to repeat.
-spec fn judges_vessel_fields(found: Report, original: [Entry], relay: [Entry]) -> Bool {
+spec fn judges_vessel_fields(report: Report, original: [Entry], relay: [Entry]) -> Bool {
   every field: Field {
     if is_about_vessel(field) {
-      judges_wording(found.faults(field), given(original, field), given(relay, field))
+      judges_wording(report.faults(field), given(original, field), given(relay, field))
         and every other: Field {
-          found.faults(field).has(:reordered(other)) == are_reordered(original, relay, field, other)
+          report.faults(field).has(:reordered(other))
+            == are_reordered(original, relay, field, other)
         }
     }
   }
 }
 
-spec fn reports_every_swap(found: Report, original: [Entry], relay: [Entry]) -> Bool {
+spec fn reports_every_swap(report: Report, original: [Entry], relay: [Entry]) -> Bool {
   every a: Field {
     every b: Field {
       if is_about_vessel(a)
           and is_about_vessel(b)
           and is_all_before(original, a, b)
           and is_all_before(relay, b, a) {
-        found.faults(a).has(:reordered(b)) and found.faults(b).has(:reordered(a))
+        report.faults(a).has(:reordered(b)) and report.faults(b).has(:reordered(a))
       }
     }
   }
 }
 
 // Whether each line has all that each message gave for its field, in order, and nothing else.
-spec fn keeps_every_value(found: Report, original: [Entry], relay: [Entry]) -> Bool {
-  every line in found.lines {
+spec fn keeps_every_value(report: Report, original: [Entry], relay: [Entry]) -> Bool {
+  every line in report.lines {
     line.original == given(original, line.field) and line.relayed == given(relay, line.field)
   }
 }

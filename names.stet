@@ -10,15 +10,15 @@ pub fn sound_keys(name: Str) -> List<Text> {
 
   // The iota under ᾳ is an accent, but in capitals it's a letter. So ᾳ is both ΑΙ and Α, which
   // aren't each other, and one key won't do.
-  if not drawn.contains(iota_subscript) { return [key_of(drawn)] }
-  [key_of(drawn), key_of(drawn.replace(iota_subscript, ""))]
+  if not drawn.contains(iota_subscript) { return [sound_key(drawn)] }
+  [sound_key(drawn), sound_key(drawn.replace(iota_subscript, ""))]
 }
 
 const iota_subscript = "\u{345}"
 
 // In Turkish, ı goes with I and i with İ. A name doesn't say which language's capitals it's in, so
 // all four count as one letter. The dot of İ goes with the other accents.
-fn key_of(name: Str) -> Text { without(unicode.name_key(name), is_silent).replace("ı", "i") }
+fn sound_key(name: Str) -> Text { without(unicode.name_key(name), is_silent).replace("ı", "i") }
 
 // Returns the rest of the text, with each mark apart from its letter. Marks that were parted by a
 // dropped character have to be put in order again.

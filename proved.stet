@@ -4,8 +4,8 @@ import ./mayday { Entry, Field, Report, Station, Vessel }
 import ./report { quoted }
 import ./rules {
   entry_for, filled_in, given, has_call_sign, heard_in_relay, is_about_vessel, is_as_listed,
-  is_filled_in, is_right_call_sign, is_right_name, is_stations, judges_call_sign, judges_name,
-  meant_in_relay, overlaps, spelled_in_original, vessel_part,
+  is_filled_in, is_right_call_sign, is_right_name, stands_for_station, judges_call_sign,
+  judges_name, meant_in_relay, overlaps, spelled_in_original, vessel_part,
 }
 import ./spelling { spelled_by }
 
@@ -27,8 +27,8 @@ pub fn check_against(
       and is_listed(names, call_signs, listed)
       and not overlaps(names, given(original, :vessel_name))
       and not overlaps(names, given(original, :station_name))
-      and not is_any_stations(given(original, :call_sign), relay, stations)
-      and not is_any_stations(given(original, :station_call_sign), relay, stations)
+      and not any_stands_for_station(given(original, :call_sign), relay, stations)
+      and not any_stands_for_station(given(original, :station_call_sign), relay, stations)
       and not is_registered_vessel(names, heard, original, vessels))
 
   // A rescuer is never sent the wrong name, number, place or head count with a pass.
@@ -53,8 +53,8 @@ pub fn check_against(
   }
 
   // Taking the vessel's records first, and then each half of the verdict, keeps the search short.
-  spec found = filled_in(original, :identity_number).filter_map(number => vessels.get(number))
-  prove is_registered_vessel(names, heard, original, vessels) == any own in found {
+  spec registered = filled_in(original, :identity_number).filter_map(number => vessels.get(number))
+  prove is_registered_vessel(names, heard, original, vessels) == any own in registered {
     overlaps(names, [own.name]) or overlaps(heard, [own.call_sign])
   }
 
@@ -73,10 +73,11 @@ pub fn check_against(
     == (vessel_part(relay) == vessel_part(original)
       and report.faults(:station_name).is_empty()
       and report.faults(:station_call_sign).is_empty())
-  prove report.faults(:station_name).is_empty() == is_right_name(original, relay, found, listed)
+  prove report.faults(:station_name).is_empty()
+    == is_right_name(original, relay, registered, listed)
   prove report.faults(:station_call_sign).is_empty()
-    == is_right_call_sign(original, relay, found, listed, spellings)
-  proof right_call_sign_is_new(original, relay, found, listed, spellings)
+    == is_right_call_sign(original, relay, registered, listed, spellings)
+  proof right_call_sign_is_new(original, relay, registered, listed, spellings)
   report
 }
 
@@ -102,15 +103,15 @@ pub fn check_station_against(
   vessels: Map<Text, Vessel>,
   stations: Map<Text, Station>,
 ) -> Report {
-  spec found = filled_in(original, :identity_number).filter_map(number => vessels.get(number))
+  spec registered = filled_in(original, :identity_number).filter_map(number => vessels.get(number))
   spec listed = entry_for(relay, stations)
   spec spellings = unlisted_spellings(original, relay, stations)
-  claim judges_name(result.faults(:station_name), original, relay, found, listed)
+  claim judges_name(result.faults(:station_name), original, relay, registered, listed)
   claim judges_call_sign(
     result.faults(:station_call_sign),
     original,
     relay,
-    found,
+    registered,
     listed,
     spellings,
   )
@@ -132,22 +133,22 @@ pub fn check_call_sign_against(
   vessels: Map<Text, Vessel>,
   stations: Map<Text, Station>,
 ) -> Report {
-  spec found = filled_in(original, :identity_number).filter_map(number => vessels.get(number))
+  spec registered = filled_in(original, :identity_number).filter_map(number => vessels.get(number))
   spec heard = heard_in_relay(relay, entry_for(relay, stations))
   claim result.faults(:station_call_sign).has(:vessels_own)
-    == (is_any_stations(given(original, :call_sign), relay, stations)
-      or any own in found { overlaps(heard, [own.call_sign]) })
+    == (any_stands_for_station(given(original, :call_sign), relay, stations)
+      or any own in registered { overlaps(heard, [own.call_sign]) })
 
   claim result.faults(:station_call_sign).has(:unchanged)
-    == is_any_stations(given(original, :station_call_sign), relay, stations)
+    == any_stands_for_station(given(original, :station_call_sign), relay, stations)
 
   proof each_is_judged_alone(original, relay, stations, :call_sign)
   proof each_is_judged_alone(original, relay, stations, :station_call_sign)
-  prove overlaps(heard, found.map(own => own.call_sign))
-    == any own in found { overlaps(heard, [own.call_sign]) }
+  prove overlaps(heard, registered.map(own => own.call_sign))
+    == any own in registered { overlaps(heard, [own.call_sign]) }
   proof blanks_are_nobodys(relay, stations, given(original, :call_sign))
   proof blanks_are_nobodys(relay, stations, given(original, :station_call_sign))
-  prove if overlaps(heard, found.map(own => own.call_sign)) { is_filled_in(heard) }
+  prove if overlaps(heard, registered.map(own => own.call_sign)) { is_filled_in(heard) }
   check_station_against(original, relay, vessels, stations)
 }
 
@@ -160,7 +161,7 @@ proof fn blanks_are_nobodys(relay: [Entry], stations: Map<Text, Station>, theirs
     is_filled_in(given(relay, :station_call_sign))
   }
 
-  claim if is_any_stations(theirs, relay, stations) {
+  claim if any_stands_for_station(theirs, relay, stations) {
     is_filled_in(given(relay, :station_call_sign))
   }
 
@@ -181,7 +182,7 @@ proof fn each_is_judged_alone(
   spec heard = heard_in_relay(relay, entry_for(relay, stations))
   spec spellings = unlisted_spellings(original, relay, stations)
   claim has_call_sign(given(original, field), heard, spellings)
-    == is_any_stations(given(original, field), relay, stations)
+    == any_stands_for_station(given(original, field), relay, stations)
 }
 
 // An operator who's shown a pass is also shown all that was said, even what wasn't compared.
@@ -196,51 +197,51 @@ pub fn print_against(
       and every entry in relay { result.contains(quoted(entry.value)) }
   }
 
-  found = mayday.check(
+  report = mayday.check(
     original,
     relay,
     number => vessels.get(number),
     call_sign => stations.get(call_sign),
   )
-  proof lines_have_every_value(found, original, relay)
+  proof lines_have_every_value(report, original, relay)
 
   // A vessel's field only passes if the relay's values, which its line quotes, are the original's.
-  prove every line in found.lines {
+  prove every line in report.lines {
     if line.faults.is_empty() and is_about_vessel(line.field) { line.original == line.relayed }
   }
 
-  printed(found)
+  printed(report)
 }
 
-fn printed(found: Report) -> Text {
-  claim result.starts_with("PASS") == every line in found.lines { line.faults.is_empty() }
-  claim every line in found.lines {
+fn printed(report: Report) -> Text {
+  claim result.starts_with("PASS") == every line in report.lines { line.faults.is_empty() }
+  claim every line in report.lines {
     if line.faults.is_empty() {
       every value in line.relayed { result.contains(quoted(value)) }
     }
   }
 
-  claim every line in found.lines {
+  claim every line in report.lines {
     if not is_about_vessel(line.field) {
       every value in line.original { result.contains(quoted(value)) }
     }
   }
 
-  "{found}"
+  "{report}"
 }
 
-proof fn lines_have_every_value(found: Report, original: [Entry], relay: [Entry]) {
-  require every line in found.lines {
+proof fn lines_have_every_value(report: Report, original: [Entry], relay: [Entry]) {
+  require every line in report.lines {
     line.original == given(original, line.field) and line.relayed == given(relay, line.field)
   }
 
-  claim every entry in original { found.lines[Int(entry.field)].original.has(entry.value) }
-  claim every entry in relay { found.lines[Int(entry.field)].relayed.has(entry.value) }
+  claim every entry in original { report.lines[Int(entry.field)].original.has(entry.value) }
+  claim every entry in relay { report.lines[Int(entry.field)].relayed.has(entry.value) }
 }
 
 pub type Outage = vessel_register | station_list
 
-// The same check, with registers that fail for some of their keys, or for all.
+// The same check, with registers that fail for some of their entries, or for all.
 pub fn check_during_outage(
   original: [Entry],
   relay: [Entry],
@@ -284,7 +285,7 @@ pub fn check_during_outage(
   )
 }
 
-pub data BlankKey {}
+pub data BlankLookup {}
 
 // A blank identifies nobody, and could find any boat that has no number or no call sign. These
 // lookups fail if they're given one, so the claim says that they never are.
@@ -293,14 +294,14 @@ pub fn check_refusing_blanks(
   relay: [Entry],
   vessels: Map<Text, Vessel>,
   stations: Map<Text, Station>,
-) -> Report fails BlankKey {
+) -> Report fails BlankLookup {
   claim succeeds
 
   mayday.check(
     original,
     relay,
-    number => if number.is_blank() { fail BlankKey {} } else { vessels.get(number) },
-    call_sign => if call_sign.is_blank() { fail BlankKey {} } else { stations.get(call_sign) },
+    number => if number.is_blank() { fail BlankLookup {} } else { vessels.get(number) },
+    call_sign => if call_sign.is_blank() { fail BlankLookup {} } else { stations.get(call_sign) },
   )
 }
 
@@ -310,9 +311,13 @@ spec fn is_listed(names: [Text], call_signs: [Text], listed: Station?) -> Bool {
     and is_as_listed(:station_call_sign, call_signs, entry.call_sign)
 }
 
-spec fn is_any_stations(call_signs: [Text], relay: [Entry], stations: Map<Text, Station>) -> Bool {
+spec fn any_stands_for_station(
+  call_signs: [Text],
+  relay: [Entry],
+  stations: Map<Text, Station>,
+) -> Bool {
   opaque
-  any theirs in call_signs { is_stations(theirs, relay, stations) }
+  any theirs in call_signs { stands_for_station(theirs, relay, stations) }
 }
 
 // The original's call signs that spell the station's, and that aren't listed as words.

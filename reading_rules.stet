@@ -17,14 +17,14 @@ pub spec fn is_at_its_place(value: Value, lines: [Str]) -> Bool {
 }
 
 // Whether a value is over by the time that the transcript reaches this place.
-pub spec fn ends_before(value: Value, line: Int, character: Int) -> Bool {
+pub spec fn is_over_by(value: Value, line: Int, character: Int) -> Bool {
   value.line < line
     or (value.line == line and value.character + chars_of(value.text).size <= character)
 }
 
 pub spec fn are_in_order(values: [Value]) -> Bool {
   every j, later in values {
-    every i in 0..j { ends_before(values[i], later.line, later.character) }
+    every i in 0..j { is_over_by(values[i], later.line, later.character) }
   }
 }
 
@@ -94,7 +94,7 @@ pub spec fn is_repeat(value: Value, values: [Value]) -> Bool {
     and any earlier in values {
       earlier.field == value.field
         and earlier.text == value.text
-        and ends_before(earlier, value.line, value.character)
+        and is_over_by(earlier, value.line, value.character)
     }
 }
 

@@ -78,8 +78,8 @@ pub Report is Shown {
 }
 
 // The first line of a printed report, which names just the fields that have a fault.
-spec fn verdict_of(found: Report) -> [u8] {
-  failed = found.lines.filter(line => line.faults.size > 0).map(line => line.field.label.bytes)
+spec fn verdict_of(report: Report) -> [u8] {
+  failed = report.lines.filter(line => line.faults.size > 0).map(line => line.field.label.bytes)
   if failed.size == 0 { "PASS" } else { "FAIL: ".bytes + failed.join(", ") }
 }
 
@@ -162,12 +162,12 @@ fn Line.pointer(self, first: Difference?) -> Text {
   " ({value}character {found.at + 1}: {sides})"
 }
 
-// Any character outside ASCII could look just like the other side's, so it's spelled out.
+// Any character outside ASCII could look just like the other side's, so it's escaped.
 fn quoted_side(side: Char?) -> Text {
   claim not result.has('\n')
 
   c = side else return "nothing"
-  if c is ' '..='~' { quoted("{c}") } else { "\"{spelled_out(c)}\"" }
+  if c is ' '..='~' { quoted("{c}") } else { "\"{escaped(c)}\"" }
 }
 
 fn quoted_list(values: [Text]) -> Text {
@@ -186,7 +186,7 @@ pub fn quoted(value: Str) -> Text {
     invariant not out.has('\n')
 
     if c.is_unsafe_to_print() or not can_be_seen(c) {
-      out.add(spelled_out(c))
+      out.add(escaped(c))
     } else {
       if c is '"' | '\\' { out.push('\\') }
       out.push_char(c)
@@ -196,7 +196,7 @@ pub fn quoted(value: Str) -> Text {
   out + "\""
 }
 
-fn spelled_out(c: Char) -> Text { "\\u\{{Int(c).hex(4)}}" }
+fn escaped(c: Char) -> Text { "\\u\{{Int(c).hex(4)}}" }
 
 // Unicode counts the empty Braille cell and the null notehead as symbols, but they draw nothing.
 fn can_be_seen(c: Char) -> Bool {

@@ -98,7 +98,7 @@ test "a line gives every fault, however many it has" {
       + `(character 1: "B" instead of "A")`
 }
 
-test "characters that can't be seen are spelled out" {
+test "characters that can't be seen are escaped" {
   expect quoted("Sea\u{a0}Otter\u{200b}\n") == `"Sea\u{00a0}Otter\u{200b}\u{000a}"`
   expect quoted(`50°06'30" \`) == `"50°06'30\" \\"`
 }
@@ -140,7 +140,7 @@ test "a quoted value reads back whole, so no two values are quoted alike" (value
   expect unquoted(quoted(value + tail)) == value + tail
 }
 
-test "each kind of character that can't be seen is spelled out, and no letter is" {
+test "each kind of character that can't be seen is escaped, and no letter is" {
   hidden =
     each("0000", "0009", "000d", "001b", "007f", "0085", "00ad", "2028", "202e", "3000", "e0001")
   c = Char.of(u32(hidden.parse_digits(16) else panic("it's hex"))) else panic("it's a character")
@@ -150,11 +150,11 @@ test "each kind of character that can't be seen is spelled out, and no letter is
 test "a character is only printed as itself if it has a shape, and each letter with one is" {
   wrong = exceptions(all_characters(), c => {
     kind = unicode.category(c).label
-    is_spelled_out = quoted("{c}") == "\"\\u\{{Int(c).hex(4)}}\""
+    is_escaped = quoted("{c}") == "\"\\u\{{Int(c).hex(4)}}\""
     if kind.starts_with("C") or kind.starts_with("Z") or unicode.is_default_ignorable(c) {
-      is_spelled_out == (c != ' ')
+      is_escaped == (c != ' ')
     } else {
-      not (kind.starts_with("L") and is_spelled_out)
+      not (kind.starts_with("L") and is_escaped)
     }
   })
 

@@ -180,7 +180,7 @@ pub spec fn is_spelling_like(words: Str, call_signs: [Text]) -> Bool {
 
 // Whether one call sign in the original, taken by itself, is the relaying station's. Words that are
 // exactly a listed call sign stand only for that station.
-pub spec fn is_stations(theirs: Text, relay: [Entry], stations: Map<Text, Station>) -> Bool {
+pub spec fn stands_for_station(theirs: Text, relay: [Entry], stations: Map<Text, Station>) -> Bool {
   opaque
 
   claim if result { not theirs.is_blank() }

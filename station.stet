@@ -15,30 +15,30 @@ pub data Vessel { name: Text, call_sign: Text }
 // match what's `listed` in its register entry.
 pub fn faults(
   field: Field,
-  given: [Text],
+  values: [Text],
   listed: Str?,
   is_vessels_own: Bool,
   is_unchanged: Bool,
 ) -> List<Fault> {
   claim result.is_empty()
     == (listed is some(expected)
-      and is_as_listed(field, given, expected)
+      and is_as_listed(field, values, expected)
       and not is_vessels_own
       and not is_unchanged)
 
-  claim judges_detail(result, field, given, listed, is_vessels_own, is_unchanged)
+  claim judges_detail(result, field, values, listed, is_vessels_own, is_unchanged)
 
-  if given.all(value => value.is_blank()) { return [:missing] }
+  if values.all(value => value.is_blank()) { return [:missing] }
 
-  var found = register_faults(field, given, listed)
-  if is_vessels_own { found.push(:vessels_own) }
-  if is_unchanged { found.push(:unchanged) }
-  found
+  var all = register_faults(field, values, listed)
+  if is_vessels_own { all.push(:vessels_own) }
+  if is_unchanged { all.push(:unchanged) }
+  all
 }
 
-fn register_faults(field: Field, given: [Text], listed: Str?) -> List<Fault> {
+fn register_faults(field: Field, values: [Text], listed: Str?) -> List<Fault> {
   expected = listed else return [:no_register_entry]
-  is_right = given.all(value => matches_entry(field, value, expected))
+  is_right = values.all(value => matches_entry(field, value, expected))
   if is_right { [] } else { [:differs_from_register(expected)] }
 }
 
@@ -74,8 +74,8 @@ proof fn keys_decide_overlap(value: Text, names: [Text], keys: Set<Text>) {
 
 // This is looser than the other comparisons, because here it's a match that fails the check. A
 // vessel mustn't pass for another station just because its name was logged in capitals.
-pub fn any_sound_alike(given: [Text], others: [Text]) -> Bool {
-  claim result == overlaps(given, others)
+pub fn any_sound_alike(values: [Text], others: [Text]) -> Bool {
+  claim result == overlaps(values, others)
 
   // No station is taken for the vessel, or for the last sender, when they gave nothing to go by.
   claim if result {
@@ -87,8 +87,8 @@ pub fn any_sound_alike(given: [Text], others: [Text]) -> Bool {
 
   // Working out how a value sounds is slow, and most call signs come both as logged and as meant.
   var seen = Set<Text>()
-  for at, value in given {
-    invariant not overlaps(given[..at], others)
+  for at, value in values {
+    invariant not overlaps(values[..at], others)
     invariant every earlier: Text {
       if seen.has(earlier) { not overlaps([earlier], others) }
     }

@@ -38,8 +38,8 @@ fn have_changed_places(original: [Entry], relay: [Entry], a: Field, b: Field) ->
   }
 
   // Leaving out a repeat, or adding one, isn't a move. But it can't explain an outright swap.
-  (ends_before(original, a, b) and ends_before(relay, b, a))
-    or (ends_before(original, b, a) and ends_before(relay, a, b))
+  (comes_wholly_before(original, a, b) and comes_wholly_before(relay, b, a))
+    or (comes_wholly_before(original, b, a) and comes_wholly_before(relay, a, b))
 }
 
 fn is_given_as_often(original: [Entry], relay: [Entry], field: Field) -> Bool {
@@ -47,7 +47,7 @@ fn is_given_as_often(original: [Entry], relay: [Entry], field: Field) -> Bool {
 }
 
 // Whether the last mention of `a` comes before the first of `b`.
-fn ends_before(message: [Entry], a: Field, b: Field) -> Bool {
+fn comes_wholly_before(message: [Entry], a: Field, b: Field) -> Bool {
   claim result == is_all_before(message, a, b)
 
   message.find_last_where(entry => entry.field == a) is some(end)

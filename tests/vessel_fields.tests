@@ -52,7 +52,7 @@ test "the line of an altered field points to the first difference" {
     == `persons on board: "1" was altered to "12" (character 2: "2" instead of nothing)`
 }
 
-test "a difference between values that look the same is spelled out" {
+test "a difference between values that look the same is escaped" {
   (said, relayed, pointer) = each(
     ("MABC7", "M\u{410}BC7", `(character 2: "\u{0410}" instead of "A")`),
     ("Ren\u{e9}", "Rene\u{301}", `(character 4: "e" instead of "\u{00e9}")`),
