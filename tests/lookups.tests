@@ -35,6 +35,20 @@ test "a lookup may read through a port" with StationList = FakeStationList {} {
   expect StationList.find.calls.size == 1
 }
 
+test "the station is looked up first, and then the vessel's spellings, and then the sender's"
+    with StationList = FakeStationList {} {
+  original: List<Entry> = [
+    Entry(:station_call_sign, "Golf-Kilo-Foxtrot"),
+    Entry(:call_sign, "Mike Delta"),
+    Entry(:call_sign, "golf kilo foxtrot"),
+  ]
+
+  relay = relay_of(original, "Falmouth Coastguard", ["Golf Kilo Foxtrot"])
+  _ = check(original, relay, registered_vessel, sign => StationList.find(sign))
+  expect StationList.find.calls.map(asked => asked.args.call_sign)
+    == ["Golf Kilo Foxtrot", "GKF", "golf kilo foxtrot", "Golf-Kilo-Foxtrot"]
+}
+
 test "without an identity number, the vessel is known only by what it said" {
   original: List<Entry> = [Entry(:call_sign, "MABC7")]
   relay = sent_by("SEA OTTER", ["EIXY2"]) + original
