@@ -8,6 +8,7 @@ must only panic explicitly
 import ./clauses { words_of }
 import ./lemmas
 import ./message { values_of }
+import ./names { any_sound_alike }
 import ./reading_rules { are_in_order, is_at_its_place, loses_no_word }
 import ./report
 import ./rules {
@@ -16,7 +17,7 @@ import ./rules {
   spelled_in_original, vessel_part,
 }
 import ./spelling { spelled_by }
-import ./station { any_sound_alike }
+import ./station
 import ./transcript { values_in, without_repeats }
 import ./verbatim
 
@@ -191,20 +192,22 @@ fn faults_of(original: [Entry], relay: [Entry], records: Records, field: Field) 
 
 fn name_faults(original: [Entry], relay: [Entry], records: Records) -> List<Fault> {
   names = values_of(relay, :station_name)
+  heard = Set.of(names)
   own_names = values_of(original, :vessel_name) + records.vessels.map(own => own.name)
   station.faults(
     :station_name,
     values: names,
     listed: records.listed?.name,
-    is_vessels_own: any_sound_alike(names, own_names),
-    is_unchanged: any_sound_alike(names, values_of(original, :station_name)),
+    is_vessels_own: any_sound_alike(heard, own_names),
+    is_unchanged: any_sound_alike(heard, values_of(original, :station_name)),
   )
 }
 
 // Spelling the station's call sign mustn't disguise it, whichever message does so.
 fn call_sign_faults(original: [Entry], relay: [Entry], records: Records) -> List<Fault> {
   call_signs = values_of(relay, :station_call_sign)
-  heard = call_signs + call_signs_meant(relay, records.listed)
+  var heard = Set.of(call_signs)
+  heard.extend(call_signs_meant(relay, records.listed))
   station.faults(
     :station_call_sign,
     values: call_signs,
@@ -216,8 +219,8 @@ fn call_sign_faults(original: [Entry], relay: [Entry], records: Records) -> List
 }
 
 // Whether one of the original's call signs sounds like the station's, or is a spelling of it.
-fn is_among(theirs: [Text], heard: [Text], spellings: [Text]) -> Bool {
-  claim result == has_call_sign(theirs, heard, spellings)
+fn is_among(theirs: [Text], heard: Set<Text>, spellings: [Text]) -> Bool {
+  claim result == has_call_sign(theirs, heard.keys(), spellings)
 
   spelled = Set.of(spellings)
   any_sound_alike(heard, theirs) or theirs.any(words => spelled.has(words))

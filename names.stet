@@ -1,5 +1,62 @@
 // Which names and call signs sound the same on the air.
 import unicode
+import ./rules { overlaps }
+
+// This is looser than the other comparisons, because here it's a match that fails the check. A
+// vessel mustn't pass for another station just because its name was logged in capitals.
+//
+// The values are a set, since a relay may repeat one and working out how it sounds is slow.
+pub fn any_sound_alike(values: Set<Text>, others: [Text]) -> Bool {
+  claim result == any value in values { overlaps([value], others) }
+
+  // No station is taken for the vessel, or for the last sender, when they gave nothing to go by.
+  claim if result {
+    any other in others { not other.is_blank() }
+  }
+
+  if others.is_empty() { return false }
+  keys = sounds_of(others)
+  for value in values {
+    if value.is_blank() { continue }
+    proof keys_decide_overlap(value, others, keys)
+    if has_sound(keys, value) { return true }
+  }
+
+  false
+}
+
+// The keys of all the names that aren't blank.
+pub fn sounds_of(names: [Text]) -> Set<Text> {
+  claim every key: Text {
+    result.has(key) == any name in names { not name.is_blank() and sound_keys(name).has(key) }
+  }
+
+  var keys = Set<Text>()
+  for name in names {
+    if not name.is_blank() { keys.extend(sound_keys(name)) }
+  }
+
+  keys
+}
+
+pub fn has_sound(keys: Set<Text>, name: Str) -> Bool {
+  claim result == any key in sound_keys(name) { keys.has(key) }
+
+  sound_keys(name).any(key => keys.has(key))
+}
+
+// A value sounds like one of the names exactly when it has one of their keys.
+pub proof fn keys_decide_overlap(value: Text, names: [Text], keys: Set<Text>) {
+  require not value.is_blank(), value.size <= Size.max_items()
+  require every name in names { name.size <= Size.max_items() }
+  require every key: Text {
+    keys.has(key) == any name in names { not name.is_blank() and sound_keys(name).has(key) }
+  }
+
+  claim overlaps([value], names) == any key in sound_keys(value) { keys.has(key) }
+
+  prove sound_keys(value).has(sound_keys(value)[0])
+}
 
 // Two names share a key if they differ only in case, spaces, punctuation, accents or characters
 // that aren't drawn. The claims take this as the meaning of sounding alike, so it's only tested.
