@@ -8,16 +8,13 @@ must only panic explicitly
 import ./clauses { words_of }
 import ./lemmas
 import ./message { values_of }
-import ./names { any_sound_alike }
 import ./reading_rules { are_in_order, is_at_its_place, loses_no_word }
 import ./report
 import ./rules {
-  are_reordered, filled_in, given, has_call_sign, is_about_vessel, is_all_before,
-  is_right_call_sign, is_right_name, judges_call_sign, judges_name, judges_wording, meant_in_relay,
-  spelled_in_original, vessel_part,
+  are_reordered, given, is_about_vessel, is_all_before, is_right_call_sign, is_right_name,
+  judges_call_sign, judges_name, judges_wording, vessel_part,
 }
-import ./spelling { spelled_by }
-import ./station
+import ./station { Records }
 import ./transcript { values_in, without_repeats }
 import ./verbatim
 
@@ -76,59 +73,8 @@ pub fn check<E>(
   // Another slip never hides that what the vessel said first now comes second.
   claim if succeeds { reports_every_swap(result, original, relay) }
 
-  vessels =
-    non_blank_values_of(original, :identity_number).filter_map(number => find_vessel(number))
-  call_signs = non_blank_values_of(relay, :station_call_sign)
-  listed = if call_signs.first() is some(logged) { look_up(logged, find_station) } else { none }
-
-  // Only the list can tell whether the original's "India Juliet" is IJ, or another station.
-  spellings = spellings_in_original(original, call_signs_meant(relay, listed))
-    .filter(words => find_station(words)?.call_sign != words)
-
-  compare(original, relay, Records { vessels, listed, spellings })
+  compare(original, relay, station.look_up(original, relay, find_vessel, find_station))
 }
-
-// The words come first, since some stations are listed as words.
-inline fn look_up<E>(logged: Str, find_station: readonly fn(Str) -> Station? fails E) -> Station?
-    fails E {
-  find_station(logged) else find_station(try spelled_by(logged))
-}
-
-// The relay's station call signs, with the entry's in place of any that spells it.
-fn call_signs_meant(relay: [Entry], listed: Station?) -> List<Text> {
-  claim identical(result, meant_in_relay(relay, listed))
-
-  values_of(relay, :station_call_sign).map(value => {
-    if listed is some(entry) and spelled_by(value) == entry.call_sign {
-      entry.call_sign
-    } else {
-      value
-    }
-  })
-}
-
-// The call signs of the vessel, or of the last sender, that could be the station's spelled out.
-fn spellings_in_original(original: [Entry], meant: [Text]) -> List<Text> {
-  claim identical(result, spelled_in_original(original, meant))
-  claim every words in result { not words.is_blank() }
-
-  station.spellings_of(
-    meant,
-    non_blank_values_of(original, :call_sign) + non_blank_values_of(original, :station_call_sign),
-  )
-}
-
-// The values of a field that can be looked up. A blank could find any boat that has no number, or
-// no call sign.
-fn non_blank_values_of(entries: [Entry], field: Field) -> List<Text> {
-  claim result == filled_in(entries, field)
-
-  values_of(entries, field).filter(value => not value.is_blank())
-}
-
-// What the lookups found for the distressed vessel and for the relaying station. `spellings` are
-// the original's call signs that spell the station's, and that aren't listed as words.
-type Records { vessels: List<Vessel>, listed: Station?, spellings: List<Text> }
 
 fn compare(original: [Entry], relay: [Entry], records: Records) -> Report {
   claim judges_vessel_fields(result, original, relay)
@@ -143,8 +89,9 @@ fn compare(original: [Entry], relay: [Entry], records: Records) -> Report {
 
   claim result.faults(:station_name).is_empty()
     == is_right_name(original, relay, records.vessels, records.listed)
-  claim result.faults(:station_call_sign).is_empty()
-    == is_right_call_sign(original, relay, records.vessels, records.listed, records.spellings)
+  claim result.faults(:station_call_sign).is_empty() == is_right_call_sign(
+    original, relay, records.vessels, records.listed, records.unlisted_spellings,
+  )
   claim judges_name(result.faults(:station_name), original, relay, records.vessels, records.listed)
   claim judges_call_sign(
     result.faults(:station_call_sign),
@@ -152,7 +99,7 @@ fn compare(original: [Entry], relay: [Entry], records: Records) -> Report {
     relay,
     records.vessels,
     records.listed,
-    records.spellings,
+    records.unlisted_spellings,
   )
 
   proof lemmas.comparisons_agree(original, relay)
@@ -171,8 +118,9 @@ fn faults_of(original: [Entry], relay: [Entry], records: Records, field: Field) 
   }
 
   claim if field == :station_call_sign {
-    result.is_empty()
-      == is_right_call_sign(original, relay, records.vessels, records.listed, records.spellings)
+    result.is_empty() == is_right_call_sign(
+      original, relay, records.vessels, records.listed, records.unlisted_spellings,
+    )
   }
 
   claim if field == :station_name {
@@ -180,50 +128,16 @@ fn faults_of(original: [Entry], relay: [Entry], records: Records, field: Field) 
   }
 
   claim if field == :station_call_sign {
-    judges_call_sign(result, original, relay, records.vessels, records.listed, records.spellings)
+    judges_call_sign(
+      result, original, relay, records.vessels, records.listed, records.unlisted_spellings,
+    )
   }
 
   match field {
-    :station_name => name_faults(original, relay, records)
-    :station_call_sign => call_sign_faults(original, relay, records)
+    :station_name => station.name_faults(original, relay, records)
+    :station_call_sign => station.call_sign_faults(original, relay, records)
     else => verbatim.faults(original, relay, field)
   }
-}
-
-fn name_faults(original: [Entry], relay: [Entry], records: Records) -> List<Fault> {
-  names = values_of(relay, :station_name)
-  heard = Set.of(names)
-  own_names = values_of(original, :vessel_name) + records.vessels.map(own => own.name)
-  station.faults(
-    :station_name,
-    values: names,
-    listed: records.listed?.name,
-    is_vessels_own: any_sound_alike(heard, own_names),
-    is_unchanged: any_sound_alike(heard, values_of(original, :station_name)),
-  )
-}
-
-// Spelling the station's call sign mustn't disguise it, whichever message does so.
-fn call_sign_faults(original: [Entry], relay: [Entry], records: Records) -> List<Fault> {
-  call_signs = values_of(relay, :station_call_sign)
-  var heard = Set.of(call_signs)
-  heard.extend(call_signs_meant(relay, records.listed))
-  station.faults(
-    :station_call_sign,
-    values: call_signs,
-    listed: records.listed?.call_sign,
-    is_vessels_own: is_among(values_of(original, :call_sign), heard, records.spellings)
-      or any_sound_alike(heard, records.vessels.map(own => own.call_sign)),
-    is_unchanged: is_among(values_of(original, :station_call_sign), heard, records.spellings),
-  )
-}
-
-// Whether one of the original's call signs sounds like the station's, or is a spelling of it.
-fn is_among(theirs: [Text], heard: Set<Text>, spellings: [Text]) -> Bool {
-  claim result == has_call_sign(theirs, heard.keys(), spellings)
-
-  spelled = Set.of(spellings)
-  any_sound_alike(heard, theirs) or theirs.any(words => spelled.has(words))
 }
 
 // Whether a report has exactly the right faults for each field that a relay has to repeat.

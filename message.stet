@@ -1,5 +1,5 @@
 // A distress message, as the fields that were spoken, in the order that they were spoken.
-import ./rules { given }
+import ./rules { filled_in, given }
 
 // A field is either part of what the vessel said, which a relay repeats, or one of the sending
 // station's details, which a relay replaces with its own.
@@ -31,4 +31,11 @@ pub fn values_of(message: [Entry], field: Field) -> List<Text> {
   claim result == given(message, field)
 
   message.filter(entry => entry.field == field).map(entry => entry.value)
+}
+
+// The same, without the blanks.
+pub fn non_blank_values_of(message: [Entry], field: Field) -> List<Text> {
+  claim result == filled_in(message, field)
+
+  values_of(message, field).filter(value => not value.is_blank())
 }
