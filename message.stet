@@ -1,5 +1,5 @@
 // A distress message, as the fields that were spoken, in the order that they were spoken.
-import ./rules { filled_in, given }
+import ./rules { filled_in, given, have_same_values }
 
 // A field is either part of what the vessel said, which a relay repeats, or one of the sending
 // station's details, which a relay replaces with its own.
@@ -38,4 +38,16 @@ pub fn non_blank_values_of(message: [Entry], field: Field) -> List<Text> {
   claim result == filled_in(message, field)
 
   values_of(message, field).filter(value => not value.is_blank())
+}
+
+// Each value that a message gives for a field, but only once.
+pub fn distinct_values_of(message: [Entry], field: Field) -> List<Text> {
+  claim have_same_values(result, given(message, field))
+
+  var values = Set<Text>()
+  for entry in message {
+    if entry.field == field { values.add(entry.value) }
+  }
+
+  values.into_list()
 }

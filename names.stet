@@ -4,10 +4,8 @@ import ./rules { overlaps }
 
 // This is looser than the other comparisons, because here it's a match that fails the check. A
 // vessel mustn't pass for another station just because its name was logged in capitals.
-//
-// The values are a set, since a relay may repeat one and working out how it sounds is slow.
-pub fn any_sound_alike(values: Set<Text>, others: [Text]) -> Bool {
-  claim result == any value in values { overlaps([value], others) }
+pub fn any_sound_alike(values: [Text], others: [Text]) -> Bool {
+  claim result == overlaps(values, others)
 
   // No station is taken for the vessel, or for the last sender, when they gave nothing to go by.
   claim if result {
@@ -16,7 +14,9 @@ pub fn any_sound_alike(values: Set<Text>, others: [Text]) -> Bool {
 
   if others.is_empty() { return false }
   keys = sounds_of(others)
-  for value in values {
+  for at, value in values {
+    invariant not overlaps(values[..at], others)
+
     if value.is_blank() { continue }
     proof keys_decide_overlap(value, others, keys)
     if has_sound(keys, value) { return true }

@@ -22,6 +22,11 @@ pub spec fn filled_in(message: [Entry], field: Field) -> [Text] {
   given(message, field).filter(value => not value.is_blank())
 }
 
+// Whether two lists differ at most in order and in repeats.
+pub spec fn have_same_values(a: [Text], b: [Text]) -> Bool {
+  (every value in a { b.has(value) }) and every value in b { a.has(value) }
+}
+
 // Whether these are the right faults for the wording of something that the vessel said, with none
 // that's meant for a station's details.
 pub spec fn judges_wording(faults: [Fault], said: [Text], relayed: [Text]) -> Bool {

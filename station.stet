@@ -1,6 +1,6 @@
 // The rules for the relaying station's details, which a relay has to fill in afresh. `look_up` asks
 // the registers for all that's needed, and `name_faults` and `call_sign_faults` judge by that.
-import ./message { Entry, Field, non_blank_values_of, values_of }
+import ./message { Entry, Field, distinct_values_of, non_blank_values_of, values_of }
 import ./names { any_sound_alike, has_sound, keys_decide_overlap, sounds_of }
 import ./report { Fault }
 import ./rules {
@@ -83,44 +83,50 @@ fn possible_spellings(original: [Entry], meant: [Text]) -> List<Text> {
   possible
 }
 
+// Repeating a detail changes none of its faults, and working out how it sounds is slow. So this and
+// `call_sign_faults` judge each value once.
 pub fn name_faults(original: [Entry], relay: [Entry], records: Records) -> List<Fault> {
-  names = values_of(relay, :station_name)
-  heard = Set.of(names)
+  names = distinct_values_of(relay, :station_name)
   own_names = values_of(original, :vessel_name) + records.vessels.map(own => own.name)
   detail_faults(
     :station_name,
     values: names,
     listed: records.listed?.name,
-    is_vessels_own: any_sound_alike(heard, own_names),
-    is_unchanged: any_sound_alike(heard, values_of(original, :station_name)),
+    is_vessels_own: any_sound_alike(names, own_names),
+    is_unchanged: any_sound_alike(names, values_of(original, :station_name)),
   )
 }
 
 // Spelling the station's call sign mustn't disguise it, whichever message does so.
 pub fn call_sign_faults(original: [Entry], relay: [Entry], records: Records) -> List<Fault> {
-  call_signs = values_of(relay, :station_call_sign)
-  var heard = Set.of(call_signs)
-  heard.extend(call_signs_meant(relay, records.listed))
-  unlisted_spellings = Set.of(records.unlisted_spellings)
+  call_signs = distinct_values_of(relay, :station_call_sign)
+  heard = call_signs_heard(call_signs, records.listed)
   detail_faults(
     :station_call_sign,
     values: call_signs,
     listed: records.listed?.call_sign,
-    is_vessels_own: includes_station(values_of(original, :call_sign), heard, unlisted_spellings)
+    is_vessels_own: includes_station(values_of(original, :call_sign), heard, records)
       or any_sound_alike(heard, records.vessels.map(own => own.call_sign)),
-    is_unchanged: includes_station(
-      values_of(original, :station_call_sign),
-      heard,
-      unlisted_spellings,
-    ),
+    is_unchanged: includes_station(values_of(original, :station_call_sign), heard, records),
   )
 }
 
-// Whether one of the original's call signs sounds like the station's, or is a spelling of it.
-fn includes_station(theirs: [Text], heard: Set<Text>, unlisted_spellings: Set<Text>) -> Bool {
-  claim result == has_call_sign(theirs, heard.keys(), unlisted_spellings.keys())
+// The station's call signs as they were logged, and the entry's too if one of them spells it.
+fn call_signs_heard(logged: [Text], listed: Station?) -> List<Text> {
+  var heard = copy logged
+  if listed is some(entry) and logged.any(value => spelled_by(value) == entry.call_sign) {
+    heard.push_unique(entry.call_sign)
+  }
 
-  any_sound_alike(heard, theirs) or theirs.any(words => unlisted_spellings.has(words))
+  heard
+}
+
+// Whether one of the original's call signs sounds like the station's, or is a spelling of it.
+fn includes_station(theirs: [Text], heard: [Text], records: Records) -> Bool {
+  claim result == has_call_sign(theirs, heard, records.unlisted_spellings)
+
+  unlisted = Set.of(records.unlisted_spellings)
+  any_sound_alike(heard, theirs) or theirs.any(words => unlisted.has(words))
 }
 
 // Judges the values that a relay gives for the station's name, or for its call sign. They have to
