@@ -6,17 +6,13 @@ must be proved
 must only panic explicitly
 
 import ./clauses { words_of }
-import ./lemmas
-import ./message { values_of }
+import ./comparison { compare }
+import ./message
 import ./reading_rules { are_in_order, is_at_its_place, loses_no_word }
 import ./report
-import ./rules {
-  are_reordered, given, is_about_vessel, is_all_before, is_right_call_sign, is_right_name,
-  judges_call_sign, judges_name, judges_wording, vessel_part,
-}
-import ./station { Records }
+import ./rules { judges_vessel_fields, keeps_every_value, reports_every_swap, vessel_part }
+import ./station
 import ./transcript { values_in, without_repeats }
-import ./verbatim
 
 pub type Field = message.Field
 pub type Entry = message.Entry
@@ -74,101 +70,4 @@ pub fn check<E>(
   claim if succeeds { reports_every_swap(result, original, relay) }
 
   compare(original, relay, station.look_up(original, relay, find_vessel, find_station))
-}
-
-fn compare(original: [Entry], relay: [Entry], records: Records) -> Report {
-  claim judges_vessel_fields(result, original, relay)
-  claim reports_every_swap(result, original, relay) by {
-    lemmas.swaps_are_reorderings(original, relay)
-  }
-
-  claim keeps_every_value(result, original, relay)
-  claim (every field: Field {
-    if is_about_vessel(field) { result.faults(field).is_empty() }
-  }) == (vessel_part(relay) == vessel_part(original))
-
-  claim result.faults(:station_name).is_empty()
-    == is_right_name(original, relay, records.vessels, records.listed)
-  claim result.faults(:station_call_sign).is_empty() == is_right_call_sign(
-    original, relay, records.vessels, records.listed, records.unlisted_spellings,
-  )
-  claim judges_name(result.faults(:station_name), original, relay, records.vessels, records.listed)
-  claim judges_call_sign(
-    result.faults(:station_call_sign),
-    original,
-    relay,
-    records.vessels,
-    records.listed,
-    records.unlisted_spellings,
-  )
-
-  proof lemmas.comparisons_agree(original, relay)
-  Report.new(Field.all.map(field => Line {
-    field,
-    original: values_of(original, field),
-    relayed: values_of(relay, field),
-    faults: faults_of(original, relay, records, field),
-  }))
-}
-
-fn faults_of(original: [Entry], relay: [Entry], records: Records, field: Field) -> List<Fault> {
-  claim if is_about_vessel(field) { result == verbatim.faults(original, relay, field) }
-  claim if field == :station_name {
-    result.is_empty() == is_right_name(original, relay, records.vessels, records.listed)
-  }
-
-  claim if field == :station_call_sign {
-    result.is_empty() == is_right_call_sign(
-      original, relay, records.vessels, records.listed, records.unlisted_spellings,
-    )
-  }
-
-  claim if field == :station_name {
-    judges_name(result, original, relay, records.vessels, records.listed)
-  }
-
-  claim if field == :station_call_sign {
-    judges_call_sign(
-      result, original, relay, records.vessels, records.listed, records.unlisted_spellings,
-    )
-  }
-
-  match field {
-    :station_name => station.name_faults(original, relay, records)
-    :station_call_sign => station.call_sign_faults(original, relay, records)
-    else => verbatim.faults(original, relay, field)
-  }
-}
-
-// Whether a report has exactly the right faults for each field that a relay has to repeat.
-spec fn judges_vessel_fields(report: Report, original: [Entry], relay: [Entry]) -> Bool {
-  every field: Field {
-    if is_about_vessel(field) {
-      judges_wording(report.faults(field), given(original, field), given(relay, field))
-        and every other: Field {
-          report.faults(field).has(:reordered(other))
-            == are_reordered(original, relay, field, other)
-        }
-    }
-  }
-}
-
-spec fn reports_every_swap(report: Report, original: [Entry], relay: [Entry]) -> Bool {
-  every a: Field {
-    every b: Field {
-      if is_about_vessel(a)
-          and is_about_vessel(b)
-          and is_all_before(original, a, b)
-          and is_all_before(relay, b, a) {
-        report.faults(a).has(:reordered(b)) and report.faults(b).has(:reordered(a))
-      }
-    }
-  }
-}
-
-// Whether each line has all that each message gave for its field, in order, and nothing else.
-spec fn keeps_every_value(report: Report, original: [Entry], relay: [Entry]) -> Bool {
-  every line in report.lines {
-    line.original == given(original, line.field) and line.relayed == given(relay, line.field)
-  }
 }

@@ -2,7 +2,7 @@
 // none of it but `sound_keys` and the two readers of spellings, so that one slip can't change both.
 import ./message { Entry, Field }
 import ./names { sound_keys }
-import ./report { Fault }
+import ./report { Fault, Report }
 import ./spelling { loosely_spelled_by, spelled_by }
 import ./station { Station, Vessel }
 
@@ -74,6 +74,40 @@ pub spec fn are_reordered(original: [Entry], relay: [Entry], a: Field, b: Field)
 // All that a message says for the vessel, in order.
 pub spec fn vessel_part(message: [Entry]) -> [Entry] {
   message.filter(entry => is_about_vessel(entry.field))
+}
+
+// Whether a report has exactly the right faults for each field that a relay has to repeat.
+pub spec fn judges_vessel_fields(report: Report, original: [Entry], relay: [Entry]) -> Bool {
+  every field: Field {
+    if is_about_vessel(field) {
+      judges_wording(report.faults(field), given(original, field), given(relay, field))
+        and every other: Field {
+          report.faults(field).has(:reordered(other))
+            == are_reordered(original, relay, field, other)
+        }
+    }
+  }
+}
+
+// Whether a report says of every two fields that were swapped outright that they changed places.
+pub spec fn reports_every_swap(report: Report, original: [Entry], relay: [Entry]) -> Bool {
+  every a: Field {
+    every b: Field {
+      if is_about_vessel(a)
+          and is_about_vessel(b)
+          and is_all_before(original, a, b)
+          and is_all_before(relay, b, a) {
+        report.faults(a).has(:reordered(b)) and report.faults(b).has(:reordered(a))
+      }
+    }
+  }
+}
+
+// Whether each line has all that each message gave for its field, in order, and nothing else.
+pub spec fn keeps_every_value(report: Report, original: [Entry], relay: [Entry]) -> Bool {
+  every line in report.lines {
+    line.original == given(original, line.field) and line.relayed == given(relay, line.field)
+  }
 }
 
 // A name sounds like itself, whatever its keys are.

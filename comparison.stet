@@ -1,0 +1,74 @@
+// Makes the report, by giving each field to the rules that judge it.
+import ./lemmas
+import ./message { Entry, Field, values_of }
+import ./report { Fault, Line, Report }
+import ./rules {
+  is_about_vessel, is_right_call_sign, is_right_name, judges_call_sign, judges_name,
+  judges_vessel_fields, keeps_every_value, reports_every_swap, vessel_part,
+}
+import ./station { Records }
+import ./verbatim
+
+pub fn compare(original: [Entry], relay: [Entry], records: Records) -> Report {
+  claim judges_vessel_fields(result, original, relay)
+  claim reports_every_swap(result, original, relay) by {
+    lemmas.swaps_are_reorderings(original, relay)
+  }
+
+  claim keeps_every_value(result, original, relay)
+  claim (every field: Field {
+    if is_about_vessel(field) { result.faults(field).is_empty() }
+  }) == (vessel_part(relay) == vessel_part(original))
+
+  claim result.faults(:station_name).is_empty()
+    == is_right_name(original, relay, records.vessels, records.listed)
+  claim result.faults(:station_call_sign).is_empty() == is_right_call_sign(
+    original, relay, records.vessels, records.listed, records.unlisted_spellings,
+  )
+  claim judges_name(result.faults(:station_name), original, relay, records.vessels, records.listed)
+  claim judges_call_sign(
+    result.faults(:station_call_sign),
+    original,
+    relay,
+    records.vessels,
+    records.listed,
+    records.unlisted_spellings,
+  )
+
+  proof lemmas.comparisons_agree(original, relay)
+  Report.new(Field.all.map(field => Line {
+    field,
+    original: values_of(original, field),
+    relayed: values_of(relay, field),
+    faults: faults_of(original, relay, records, field),
+  }))
+}
+
+fn faults_of(original: [Entry], relay: [Entry], records: Records, field: Field) -> List<Fault> {
+  claim if is_about_vessel(field) { result == verbatim.faults(original, relay, field) }
+  claim if field == :station_name {
+    result.is_empty() == is_right_name(original, relay, records.vessels, records.listed)
+  }
+
+  claim if field == :station_call_sign {
+    result.is_empty() == is_right_call_sign(
+      original, relay, records.vessels, records.listed, records.unlisted_spellings,
+    )
+  }
+
+  claim if field == :station_name {
+    judges_name(result, original, relay, records.vessels, records.listed)
+  }
+
+  claim if field == :station_call_sign {
+    judges_call_sign(
+      result, original, relay, records.vessels, records.listed, records.unlisted_spellings,
+    )
+  }
+
+  match field {
+    :station_name => station.name_faults(original, relay, records)
+    :station_call_sign => station.call_sign_faults(original, relay, records)
+    else => verbatim.faults(original, relay, field)
+  }
+}
