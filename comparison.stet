@@ -1,5 +1,5 @@
 // Makes the report, by giving each field to the rules that judge it.
-import ./lemmas
+import ./lemmas/whole_messages
 import ./message { Entry, Field, values_of }
 import ./report { Fault, Line, Report }
 import ./rules {
@@ -12,7 +12,7 @@ import ./verbatim
 pub fn compare(original: [Entry], relay: [Entry], records: Records) -> Report {
   claim judges_vessel_fields(result, original, relay)
   claim reports_every_swap(result, original, relay) by {
-    lemmas.swaps_are_reorderings(original, relay)
+    whole_messages.swaps_are_reorderings(original, relay)
   }
 
   claim keeps_every_value(result, original, relay)
@@ -35,7 +35,7 @@ pub fn compare(original: [Entry], relay: [Entry], records: Records) -> Report {
     records.unlisted_spellings,
   )
 
-  proof lemmas.comparisons_agree(original, relay)
+  proof whole_messages.comparisons_agree(original, relay)
   Report.new(Field.all.map(field => Line {
     field,
     original: values_of(original, field),

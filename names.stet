@@ -1,5 +1,6 @@
 // Which names and call signs sound the same on the air.
 import unicode
+import ./lemmas/sounds { keys_decide_overlap }
 import ./rules { overlaps }
 
 // This is looser than the other comparisons, because here it's a match that fails the check. A
@@ -43,19 +44,6 @@ pub fn has_sound(keys: Set<Text>, name: Str) -> Bool {
   claim result == any key in sound_keys(name) { keys.has(key) }
 
   sound_keys(name).any(key => keys.has(key))
-}
-
-// A value sounds like one of the names exactly when it has one of their keys.
-pub proof fn keys_decide_overlap(value: Text, names: [Text], keys: Set<Text>) {
-  require not value.is_blank(), value.size <= Size.max_items()
-  require every name in names { name.size <= Size.max_items() }
-  require every key: Text {
-    keys.has(key) == any name in names { not name.is_blank() and sound_keys(name).has(key) }
-  }
-
-  claim overlaps([value], names) == any key in sound_keys(value) { keys.has(key) }
-
-  prove sound_keys(value).has(sound_keys(value)[0])
 }
 
 // Two names share a key if they differ only in case, spaces, punctuation, accents or characters

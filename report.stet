@@ -3,7 +3,7 @@ import unicode
 import ./difference { Difference }
 import ./message { Field }
 import ./rules { is_about_vessel }
-import ./text_lemmas { split_undoes_join }
+import ./lemmas/printing { split_undoes_join }
 
 pub type Fault =
   // The original has this field, and the relay doesn't.

@@ -1,7 +1,8 @@
 // The rules for the relaying station's details, which a relay has to fill in afresh. `look_up` asks
 // the registers for all that's needed, and `name_faults` and `call_sign_faults` judge by that.
+import ./lemmas/sounds { keys_decide_overlap }
 import ./message { Entry, Field, distinct_values_of, non_blank_values_of, values_of }
-import ./names { any_sound_alike, has_sound, keys_decide_overlap, sounds_of }
+import ./names { any_sound_alike, has_sound, sounds_of }
 import ./report { Fault }
 import ./rules {
   has_call_sign, is_as_listed, is_spelling_like, judges_detail, meant_in_relay, spelled_in_original,

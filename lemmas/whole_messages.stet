@@ -1,6 +1,6 @@
 // Why comparing fields one and two at a time is the same as comparing whole messages.
-import ./message { Entry, Field }
-import ./rules {
+import ../message { Entry, Field }
+import ../rules {
   are_reordered, are_swapped, given, is_about_vessel, is_all_before, mentions, vessel_part,
 }
 

@@ -1,5 +1,5 @@
 // Why a set phrase that's found in part of a line is one in the whole line.
-import ./reading_rules { is_in_set_phrase }
+import ../reading_rules { is_in_set_phrase }
 
 pub proof fn phrases_stay_whole(words: [Text], from: Int, to: Int) {
   require 0 <= from <= to <= words.size
