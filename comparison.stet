@@ -3,10 +3,10 @@ import ./lemmas/whole_messages
 import ./message { Entry, Field, values_of }
 import ./report { Fault, Line, Report }
 import ./rules {
-  is_about_vessel, is_right_call_sign, is_right_name, judges_call_sign, judges_name,
-  judges_vessel_fields, keeps_every_value, reports_every_swap, vessel_part,
+  is_about_vessel, judges_vessel_fields, keeps_every_value, reports_every_swap, vessel_part,
 }
 import ./station { Records }
+import ./station_rules { is_right_call_sign, is_right_name, judges_call_sign, judges_name }
 import ./verbatim
 
 pub fn compare(original: [Entry], relay: [Entry], records: Records) -> Report {

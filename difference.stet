@@ -1,7 +1,7 @@
 // Where a relay's values first differ from those that it should have given.
 import ./message { Field }
-import ./rules { is_confirmed }
 import ./spelling { matches_entry, spelled_by }
+import ./station_rules { is_confirmed }
 
 // Which pair of values it is, and which of their characters, both counted from 0. A side is none if
 // its value has already ended.

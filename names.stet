@@ -1,7 +1,7 @@
 // Which names and call signs sound the same on the air.
 import unicode
 import ./lemmas/sounds { keys_decide_overlap }
-import ./rules { overlaps }
+import ./station_rules { overlaps }
 
 // This is looser than the other comparisons, because here it's a match that fails the check. A
 // vessel mustn't pass for another station just because its name was logged in capitals.

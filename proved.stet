@@ -2,12 +2,14 @@
 // it's given, so this gives `check` lookups into any two registers whatever.
 import ./mayday { Entry, Field, Report, Station, Vessel }
 import ./report { quoted }
-import ./rules {
-  entry_for, filled_in, given, has_call_sign, heard_in_relay, is_about_vessel, is_as_listed,
-  is_filled_in, is_right_call_sign, is_right_name, stands_for_station, judges_call_sign,
-  judges_name, meant_in_relay, overlaps, spelled_in_original, vessel_part,
-}
+import ./rules { filled_in, given, is_about_vessel, vessel_part }
 import ./spelling { spelled_by }
+import ./station_rules {
+  any_stands_for_station, entries_of_vessel, entry_for, has_heard_or_spelled, heard_in_relay,
+  is_filled_in, is_listed, is_registered_vessel, is_right_call_sign, is_right_name,
+  judges_call_sign, judges_name, meant_in_relay, overlaps, possible_spellings_in,
+  unlisted_spellings_in,
+}
 
 pub fn check_against(
   original: [Entry],
@@ -18,7 +20,7 @@ pub fn check_against(
   spec names = given(relay, :station_name)
   spec call_signs = given(relay, :station_call_sign)
   spec listed = entry_for(relay, stations)
-  spec spellings = unlisted_spellings(original, relay, stations)
+  spec spellings = unlisted_spellings_in(original, relay, stations)
   spec heard = heard_in_relay(relay, listed)
 
   // A relay passes if it keeps every rule, and only then.
@@ -53,7 +55,7 @@ pub fn check_against(
   }
 
   // Taking the vessel's records first, and then each half of the verdict, keeps the search short.
-  spec registered = filled_in(original, :identity_number).filter_map(number => vessels.get(number))
+  spec registered = entries_of_vessel(original, vessels)
   prove is_registered_vessel(names, heard, original, vessels) == any own in registered {
     overlaps(names, [own.name]) or overlaps(heard, [own.call_sign])
   }
@@ -103,9 +105,9 @@ pub fn check_station_against(
   vessels: Map<Text, Vessel>,
   stations: Map<Text, Station>,
 ) -> Report {
-  spec registered = filled_in(original, :identity_number).filter_map(number => vessels.get(number))
+  spec registered = entries_of_vessel(original, vessels)
   spec listed = entry_for(relay, stations)
-  spec spellings = unlisted_spellings(original, relay, stations)
+  spec spellings = unlisted_spellings_in(original, relay, stations)
   claim judges_name(result.faults(:station_name), original, relay, registered, listed)
   claim judges_call_sign(
     result.faults(:station_call_sign),
@@ -119,7 +121,7 @@ pub fn check_station_against(
   // These are the spellings that `check` keeps. Saying so keeps the search short.
   prove identical(
     spellings,
-    spelled_in_original(original, meant_in_relay(relay, listed))
+    possible_spellings_in(original, meant_in_relay(relay, listed))
       .filter(words => stations.get(words)?.call_sign != words),
   )
 
@@ -133,7 +135,7 @@ pub fn check_call_sign_against(
   vessels: Map<Text, Vessel>,
   stations: Map<Text, Station>,
 ) -> Report {
-  spec registered = filled_in(original, :identity_number).filter_map(number => vessels.get(number))
+  spec registered = entries_of_vessel(original, vessels)
   spec heard = heard_in_relay(relay, entry_for(relay, stations))
   claim result.faults(:station_call_sign).has(:vessels_own)
     == (any_stands_for_station(given(original, :call_sign), relay, stations)
@@ -180,8 +182,8 @@ proof fn each_is_judged_alone(
   require field == :call_sign or field == :station_call_sign
 
   spec heard = heard_in_relay(relay, entry_for(relay, stations))
-  spec spellings = unlisted_spellings(original, relay, stations)
-  claim has_call_sign(given(original, field), heard, spellings)
+  spec spellings = unlisted_spellings_in(original, relay, stations)
+  claim has_heard_or_spelled(given(original, field), heard, spellings)
     == any_stands_for_station(given(original, field), relay, stations)
 }
 
@@ -261,7 +263,8 @@ pub fn check_during_outage(
         and spelled_by(logged) is some(spelled)
         and lost_call_signs.has(spelled)))
 
-  spec spellings = spelled_in_original(original, meant_in_relay(relay, entry_for(relay, stations)))
+  spec spellings =
+    possible_spellings_in(original, meant_in_relay(relay, entry_for(relay, stations)))
   spec is_station_lost = is_entry_lost or any words in spellings { lost_call_signs.has(words) }
 
   // No verdict rests on a record that couldn't be read, and no other record is needed for one.
@@ -303,41 +306,4 @@ pub fn check_refusing_blanks(
     number => if number.is_blank() { fail BlankLookup {} } else { vessels.get(number) },
     call_sign => if call_sign.is_blank() { fail BlankLookup {} } else { stations.get(call_sign) },
   )
-}
-
-spec fn is_listed(names: [Text], call_signs: [Text], listed: Station?) -> Bool {
-  listed is some(entry)
-    and is_as_listed(:station_name, names, entry.name)
-    and is_as_listed(:station_call_sign, call_signs, entry.call_sign)
-}
-
-spec fn any_stands_for_station(
-  call_signs: [Text],
-  relay: [Entry],
-  stations: Map<Text, Station>,
-) -> Bool {
-  opaque
-  any theirs in call_signs { stands_for_station(theirs, relay, stations) }
-}
-
-// The original's call signs that spell the station's, and that aren't listed as words.
-spec fn unlisted_spellings(
-  original: [Entry],
-  relay: [Entry],
-  stations: Map<Text, Station>,
-) -> [Text] {
-  spelled_in_original(original, meant_in_relay(relay, entry_for(relay, stations)))
-    .filter(words => stations.get(words)?.call_sign != words)
-}
-
-spec fn is_registered_vessel(
-  names: [Text],
-  call_signs: [Text],
-  original: [Entry],
-  vessels: Map<Text, Vessel>,
-) -> Bool {
-  any number in filled_in(original, :identity_number) {
-    vessels.get(number) is some(own)
-      and (overlaps(names, [own.name]) or overlaps(call_signs, [own.call_sign]))
-  }
 }

@@ -1,9 +1,9 @@
 // What a check found, field by field.
 import unicode
 import ./difference { Difference }
+import ./lemmas/printing { split_undoes_join }
 import ./message { Field }
 import ./rules { is_about_vessel }
-import ./lemmas/printing { split_undoes_join }
 
 pub type Fault =
   // The original has this field, and the relay doesn't.

@@ -2,7 +2,7 @@
 import unicode
 import ./message { Field }
 import ./names { is_punctuation }
-import ./rules { is_confirmed, meaning_of }
+import ./station_rules { is_confirmed, meaning_of }
 
 // Whether a station's detail matches what's `listed` in its entry. A name can't be spelled.
 pub fn matches_entry(field: Field, value: Str, listed: Str) -> Bool {

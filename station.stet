@@ -4,10 +4,11 @@ import ./lemmas/sounds { keys_decide_overlap }
 import ./message { Entry, Field, distinct_values_of, non_blank_values_of, values_of }
 import ./names { any_sound_alike, has_sound, sounds_of }
 import ./report { Fault }
-import ./rules {
-  has_call_sign, is_as_listed, is_spelling_like, judges_detail, meant_in_relay, spelled_in_original,
-}
 import ./spelling { loosely_spelled_by, matches_entry, spelled_by }
+import ./station_rules {
+  has_heard_or_spelled, is_as_listed, is_spelling_like, judges_detail, meant_in_relay,
+  possible_spellings_in,
+}
 
 // An entry in the station list. A ship that relays a call is a station too.
 pub data Station { name: Text, call_sign: Text }
@@ -66,7 +67,7 @@ fn call_signs_meant(relay: [Entry], listed: Station?) -> List<Text> {
 // The call signs of the vessel, or of the last sender, that spell one like those `meant`. Some may
 // turn out to be listed call signs.
 fn possible_spellings(original: [Entry], meant: [Text]) -> List<Text> {
-  claim identical(result, spelled_in_original(original, meant))
+  claim identical(result, possible_spellings_in(original, meant))
   claim every words in result { not words.is_blank() }
 
   theirs =
@@ -124,7 +125,7 @@ fn call_signs_heard(logged: [Text], listed: Station?) -> List<Text> {
 
 // Whether one of the original's call signs sounds like the station's, or is a spelling of it.
 fn includes_station(theirs: [Text], heard: [Text], records: Records) -> Bool {
-  claim result == has_call_sign(theirs, heard, records.unlisted_spellings)
+  claim result == has_heard_or_spelled(theirs, heard, records.unlisted_spellings)
 
   unlisted = Set.of(records.unlisted_spellings)
   any_sound_alike(heard, theirs) or theirs.any(words => unlisted.has(words))

@@ -1,8 +1,8 @@
 // Reads a message from the words that were logged, leaving each value just as it was written.
 import ./clauses { Word, clause_size, words_of }
 import ./cues { Opener, opener_of, read_clause }
-import ./message { Entry, Field }
 import ./lemmas/set_phrases { phrases_stay_whole }
+import ./message { Entry, Field }
 import ./reading_rules {
   are_in_order, capitals_of, chars_of, is_at_its_place, is_in_set_phrase, is_repeat, keeps_words,
   stands_at,

@@ -1,6 +1,6 @@
 // Why looking for a value's keys in one set is the same as comparing it with each name.
 import ../names { sound_keys }
-import ../rules { overlaps }
+import ../station_rules { overlaps }
 
 // A value sounds like one of the names exactly when it has one of their keys.
 pub proof fn keys_decide_overlap(value: Text, names: [Text], keys: Set<Text>) {
