@@ -1,12 +1,12 @@
 // Makes the report, by giving each field to the rules that judge it.
 import ./lemmas/whole_messages
 import ./message { Entry, Field, values_of }
-import ./report { Fault, Line, Report }
+import ./report { Line, Report }
 import ./rules {
   is_about_vessel, judges_vessel_fields, keeps_every_value, reports_every_swap, vessel_part,
 }
 import ./station { Records }
-import ./station_rules { is_right_call_sign, is_right_name, judges_call_sign, judges_name }
+import ./station_rules { judges_call_sign, judges_name }
 import ./verbatim
 
 pub fn compare(original: [Entry], relay: [Entry], records: Records) -> Report {
@@ -20,11 +20,6 @@ pub fn compare(original: [Entry], relay: [Entry], records: Records) -> Report {
     if is_about_vessel(field) { result.faults(field).is_empty() }
   }) == (vessel_part(relay) == vessel_part(original))
 
-  claim result.faults(:station_name).is_empty()
-    == is_right_name(original, relay, records.vessels, records.listed)
-  claim result.faults(:station_call_sign).is_empty() == is_right_call_sign(
-    original, relay, records.vessels, records.listed, records.unlisted_spellings,
-  )
   claim judges_name(result.faults(:station_name), original, relay, records.vessels, records.listed)
   claim judges_call_sign(
     result.faults(:station_call_sign),
@@ -40,35 +35,10 @@ pub fn compare(original: [Entry], relay: [Entry], records: Records) -> Report {
     field,
     original: values_of(original, field),
     relayed: values_of(relay, field),
-    faults: faults_of(original, relay, records, field),
+    faults: match field {
+      :station_name => station.name_faults(original, relay, records)
+      :station_call_sign => station.call_sign_faults(original, relay, records)
+      else => verbatim.faults(original, relay, field)
+    },
   }))
-}
-
-fn faults_of(original: [Entry], relay: [Entry], records: Records, field: Field) -> List<Fault> {
-  claim if is_about_vessel(field) { result == verbatim.faults(original, relay, field) }
-  claim if field == :station_name {
-    result.is_empty() == is_right_name(original, relay, records.vessels, records.listed)
-  }
-
-  claim if field == :station_call_sign {
-    result.is_empty() == is_right_call_sign(
-      original, relay, records.vessels, records.listed, records.unlisted_spellings,
-    )
-  }
-
-  claim if field == :station_name {
-    judges_name(result, original, relay, records.vessels, records.listed)
-  }
-
-  claim if field == :station_call_sign {
-    judges_call_sign(
-      result, original, relay, records.vessels, records.listed, records.unlisted_spellings,
-    )
-  }
-
-  match field {
-    :station_name => station.name_faults(original, relay, records)
-    :station_call_sign => station.call_sign_faults(original, relay, records)
-    else => verbatim.faults(original, relay, field)
-  }
 }

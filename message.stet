@@ -45,7 +45,9 @@ pub fn distinct_values_of(message: [Entry], field: Field) -> List<Text> {
   claim have_same_values(result, given(message, field))
 
   var values = Set<Text>()
-  for entry in message {
+  for at, entry in message {
+    invariant every value: Text { values.has(value) == given(message[..at], field).has(value) }
+
     if entry.field == field { values.add(entry.value) }
   }
 

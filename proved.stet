@@ -1,14 +1,19 @@
-// This file is only here for its proofs. A function that takes closures is proved for those that
-// it's given, so this gives `check` lookups into any two registers whatever.
+// What `check` promises. A function that takes closures is proved for those that it's given, so
+// each function here gives `check` lookups into any two registers whatever. None of them is ever
+// run.
+//
+// The promises are the `claim` lines. Their terms are in rules.stet and station_rules.stet, and a
+// `proof` line only cites a step from lemmas/.
+import ./lemmas/printing
+import ./lemmas/station_faults
 import ./mayday { Entry, Field, Report, Station, Vessel }
 import ./report { quoted }
 import ./rules { filled_in, given, is_about_vessel, vessel_part }
 import ./spelling { spelled_by }
 import ./station_rules {
-  any_stands_for_station, entries_of_vessel, entry_for, has_heard_or_spelled, heard_in_relay,
-  is_filled_in, is_listed, is_registered_vessel, is_right_call_sign, is_right_name,
-  judges_call_sign, judges_name, meant_in_relay, overlaps, possible_spellings_in,
-  unlisted_spellings_in,
+  any_stands_for_station, entries_of_vessel, entry_for, heard_in_relay, is_listed,
+  is_registered_vessel, judges_call_sign, judges_name, meant_in_relay, overlaps,
+  possible_spellings_in, unlisted_spellings_in,
 }
 
 pub fn check_against(
@@ -20,7 +25,6 @@ pub fn check_against(
   spec names = given(relay, :station_name)
   spec call_signs = given(relay, :station_call_sign)
   spec listed = entry_for(relay, stations)
-  spec spellings = unlisted_spellings_in(original, relay, stations)
   spec heard = heard_in_relay(relay, listed)
 
   // A relay passes if it keeps every rule, and only then.
@@ -54,48 +58,11 @@ pub fn check_against(
       and not given(original, :station_call_sign).has(entry.call_sign)
   }
 
-  // Taking the vessel's records first, and then each half of the verdict, keeps the search short.
-  spec registered = entries_of_vessel(original, vessels)
-  prove is_registered_vessel(names, heard, original, vessels) == any own in registered {
-    overlaps(names, [own.name]) or overlaps(heard, [own.call_sign])
-  }
-
-  proof each_is_judged_alone(original, relay, stations, :call_sign)
-  proof each_is_judged_alone(original, relay, stations, :station_call_sign)
-
-  report = mayday.check(
-    original,
-    relay,
-    number => vessels.get(number),
-    call_sign => stations.get(call_sign),
-  )
-
-  // The verdict has three parts, and the next two steps each settle one of the station's.
-  prove report.passes()
-    == (vessel_part(relay) == vessel_part(original)
-      and report.faults(:station_name).is_empty()
-      and report.faults(:station_call_sign).is_empty())
-  prove report.faults(:station_name).is_empty()
-    == is_right_name(original, relay, registered, listed)
-  prove report.faults(:station_call_sign).is_empty()
-    == is_right_call_sign(original, relay, registered, listed, spellings)
-  proof right_call_sign_is_new(original, relay, registered, listed, spellings)
-  report
-}
-
-// A call sign that passes isn't in the original as it's listed, however the relay gave it.
-proof fn right_call_sign_is_new(
-  original: [Entry],
-  relay: [Entry],
-  vessels: [Vessel],
-  listed: Station?,
-  spellings: [Text],
-) {
-  claim if is_right_call_sign(original, relay, vessels, listed, spellings)
-      and listed is some(entry) {
-    not given(original, :call_sign).has(entry.call_sign)
-      and not given(original, :station_call_sign).has(entry.call_sign)
-  }
+  proof station_faults.each_is_judged_alone(original, relay, stations)
+  proof station_faults.each_entry_is_judged_alone(names, entries_of_vessel(original, vessels))
+  proof station_faults.each_entry_is_judged_alone(heard, entries_of_vessel(original, vessels))
+  proof station_faults.confirmed_call_sign_is_heard(original, relay, stations)
+  check_station_against(original, relay, vessels, stations)
 }
 
 // Each of the station's details gets just the faults that it should.
@@ -118,13 +85,6 @@ pub fn check_station_against(
     spellings,
   )
 
-  // These are the spellings that `check` keeps. Saying so keeps the search short.
-  prove identical(
-    spellings,
-    possible_spellings_in(original, meant_in_relay(relay, listed))
-      .filter(words => stations.get(words)?.call_sign != words),
-  )
-
   mayday.check(original, relay, number => vessels.get(number), call_sign => stations.get(call_sign))
 }
 
@@ -144,47 +104,11 @@ pub fn check_call_sign_against(
   claim result.faults(:station_call_sign).has(:unchanged)
     == any_stands_for_station(given(original, :station_call_sign), relay, stations)
 
-  proof each_is_judged_alone(original, relay, stations, :call_sign)
-  proof each_is_judged_alone(original, relay, stations, :station_call_sign)
-  prove overlaps(heard, registered.map(own => own.call_sign))
-    == any own in registered { overlaps(heard, [own.call_sign]) }
-  proof blanks_are_nobodys(relay, stations, given(original, :call_sign))
-  proof blanks_are_nobodys(relay, stations, given(original, :station_call_sign))
-  prove if overlaps(heard, registered.map(own => own.call_sign)) { is_filled_in(heard) }
+  proof station_faults.each_is_judged_alone(original, relay, stations)
+  proof station_faults.each_entry_is_judged_alone(heard, registered)
+  proof station_faults.blanks_are_nobodys(relay, stations, given(original, :call_sign))
+  proof station_faults.blanks_are_nobodys(relay, stations, given(original, :station_call_sign))
   check_station_against(original, relay, vessels, stations)
-}
-
-// A call sign that's missing, and so gets no other fault, couldn't have been anyone's.
-proof fn blanks_are_nobodys(relay: [Entry], stations: Map<Text, Station>, theirs: [Text]) {
-  require every call_sign in theirs { call_sign.size <= Size.max_items() }
-
-  spec listed = entry_for(relay, stations)
-  claim if is_filled_in(heard_in_relay(relay, listed)) {
-    is_filled_in(given(relay, :station_call_sign))
-  }
-
-  claim if any_stands_for_station(theirs, relay, stations) {
-    is_filled_in(given(relay, :station_call_sign))
-  }
-
-  prove if is_filled_in(meant_in_relay(relay, listed)) {
-    is_filled_in(given(relay, :station_call_sign))
-  }
-}
-
-// Gathering the spellings of both fields in one list doesn't let one call sign stand for another.
-proof fn each_is_judged_alone(
-  original: [Entry],
-  relay: [Entry],
-  stations: Map<Text, Station>,
-  field: Field,
-) {
-  require field == :call_sign or field == :station_call_sign
-
-  spec heard = heard_in_relay(relay, entry_for(relay, stations))
-  spec spellings = unlisted_spellings_in(original, relay, stations)
-  claim has_heard_or_spelled(given(original, field), heard, spellings)
-    == any_stands_for_station(given(original, field), relay, stations)
 }
 
 // An operator who's shown a pass is also shown all that was said, even what wasn't compared.
@@ -199,46 +123,9 @@ pub fn print_against(
       and every entry in relay { result.contains(quoted(entry.value)) }
   }
 
-  report = mayday.check(
-    original,
-    relay,
-    number => vessels.get(number),
-    call_sign => stations.get(call_sign),
-  )
-  proof lines_have_every_value(report, original, relay)
-
-  // A vessel's field only passes if the relay's values, which its line quotes, are the original's.
-  prove every line in report.lines {
-    if line.faults.is_empty() and is_about_vessel(line.field) { line.original == line.relayed }
-  }
-
-  printed(report)
-}
-
-fn printed(report: Report) -> Text {
-  claim result.starts_with("PASS") == every line in report.lines { line.faults.is_empty() }
-  claim every line in report.lines {
-    if line.faults.is_empty() {
-      every value in line.relayed { result.contains(quoted(value)) }
-    }
-  }
-
-  claim every line in report.lines {
-    if not is_about_vessel(line.field) {
-      every value in line.original { result.contains(quoted(value)) }
-    }
-  }
-
-  "{report}"
-}
-
-proof fn lines_have_every_value(report: Report, original: [Entry], relay: [Entry]) {
-  require every line in report.lines {
-    line.original == given(original, line.field) and line.relayed == given(relay, line.field)
-  }
-
-  claim every entry in original { report.lines[Int(entry.field)].original.has(entry.value) }
-  claim every entry in relay { report.lines[Int(entry.field)].relayed.has(entry.value) }
+  report = check_station_against(original, relay, vessels, stations)
+  proof printing.faultless_lines_have_every_value(report, original, relay)
+  printing.printed(report)
 }
 
 pub type Outage = vessel_register | station_list

@@ -1,13 +1,14 @@
 // The rules for the relaying station's details, which a relay has to fill in afresh. `look_up` asks
 // the registers for all that's needed, and `name_faults` and `call_sign_faults` judge by that.
+import ./lemmas/station_faults { only_repeats_are_left_out }
 import ./lemmas/sounds { keys_decide_overlap }
 import ./message { Entry, Field, distinct_values_of, non_blank_values_of, values_of }
 import ./names { any_sound_alike, has_sound, sounds_of }
 import ./report { Fault }
 import ./spelling { loosely_spelled_by, matches_entry, spelled_by }
 import ./station_rules {
-  has_heard_or_spelled, is_as_listed, is_spelling_like, judges_detail, meant_in_relay,
-  possible_spellings_in,
+  has_heard_or_spelled, is_spelling_like, judges_call_sign, judges_detail, judges_name,
+  meant_in_relay, possible_spellings_in, spells,
 }
 
 // An entry in the station list. A ship that relays a call is a station too.
@@ -88,6 +89,8 @@ fn possible_spellings(original: [Entry], meant: [Text]) -> List<Text> {
 // Repeating a detail changes none of its faults, and working out how it sounds is slow. So this and
 // `call_sign_faults` judge each value once.
 pub fn name_faults(original: [Entry], relay: [Entry], records: Records) -> List<Fault> {
+  claim judges_name(result, original, relay, records.vessels, records.listed)
+
   names = distinct_values_of(relay, :station_name)
   own_names = values_of(original, :vessel_name) + records.vessels.map(own => own.name)
   detail_faults(
@@ -101,8 +104,13 @@ pub fn name_faults(original: [Entry], relay: [Entry], records: Records) -> List<
 
 // Spelling the station's call sign mustn't disguise it, whichever message does so.
 pub fn call_sign_faults(original: [Entry], relay: [Entry], records: Records) -> List<Fault> {
+  claim judges_call_sign(
+    result, original, relay, records.vessels, records.listed, records.unlisted_spellings,
+  )
+
   call_signs = distinct_values_of(relay, :station_call_sign)
   heard = call_signs_heard(call_signs, records.listed)
+  proof only_repeats_are_left_out(relay, records.listed, call_signs, heard)
   detail_faults(
     :station_call_sign,
     values: call_signs,
@@ -115,6 +123,12 @@ pub fn call_sign_faults(original: [Entry], relay: [Entry], records: Records) -> 
 
 // The station's call signs as they were logged, and the entry's too if one of them spells it.
 fn call_signs_heard(logged: [Text], listed: Station?) -> List<Text> {
+  claim every value: Text {
+    result.has(value)
+      == (logged.has(value)
+        or (listed?.call_sign == value and any words in logged { spells(words, value) }))
+  }
+
   var heard = copy logged
   if listed is some(entry) and logged.any(value => spelled_by(value) == entry.call_sign) {
     heard.push_unique(entry.call_sign)
@@ -140,12 +154,6 @@ fn detail_faults(
   is_vessels_own: Bool,
   is_unchanged: Bool,
 ) -> List<Fault> {
-  claim result.is_empty()
-    == (listed is some(expected)
-      and is_as_listed(field, values, expected)
-      and not is_vessels_own
-      and not is_unchanged)
-
   claim judges_detail(result, field, values, listed, is_vessels_own, is_unchanged)
 
   if values.all(value => value.is_blank()) { return [:missing] }

@@ -51,7 +51,7 @@ pub spec fn meaning_of(word: Str) -> u8? {
   }
 }
 
-spec fn spells(words: Str, call_sign: Str) -> Bool {
+pub spec fn spells(words: Str, call_sign: Str) -> Bool {
   opaque
 
   claim if result { not words.is_blank() and not call_sign.is_blank() }
@@ -201,6 +201,21 @@ pub spec fn judges_detail(
   is_unchanged: Bool,
 ) -> Bool {
   opaque
+
+  // A detail has no faults exactly when its entry confirms it and it's nobody else's.
+  claim if result {
+    faults.is_empty()
+      == (listed is some(expected)
+        and is_as_listed(field, values, expected)
+        and not is_vessels_own
+        and not is_unchanged)
+  } by {
+    // The prover only tries the faults that something mentions.
+    cases faults.has(:missing), faults.has(:no_register_entry)
+    cases faults.has(:vessels_own), faults.has(:unchanged)
+    cases listed is some(expected) and faults.has(:differs_from_register(expected))
+  }
+
   is_given = is_filled_in(values)
   every fault: Fault {
     faults.has(fault) == match fault {
@@ -248,35 +263,4 @@ pub spec fn judges_call_sign(
   is_unchanged =
     has_heard_or_spelled(given(original, :station_call_sign), heard, unlisted_spellings)
   judges_detail(faults, :station_call_sign, call_signs, listed?.call_sign, is_own, is_unchanged)
-}
-
-// Whether there's nothing wrong with the station's name.
-pub spec fn is_right_name(
-  original: [Entry],
-  relay: [Entry],
-  vessels: [Vessel],
-  listed: Station?,
-) -> Bool {
-  names = given(relay, :station_name)
-  listed is some(entry)
-    and is_as_listed(:station_name, names, entry.name)
-    and not overlaps(names, given(original, :vessel_name))
-    and not overlaps(names, given(original, :station_name))
-    and every own in vessels { not overlaps(names, [own.name]) }
-}
-
-// The same, for its call sign.
-pub spec fn is_right_call_sign(
-  original: [Entry],
-  relay: [Entry],
-  vessels: [Vessel],
-  listed: Station?,
-  unlisted_spellings: [Text],
-) -> Bool {
-  heard = heard_in_relay(relay, listed)
-  listed is some(entry)
-    and is_as_listed(:station_call_sign, given(relay, :station_call_sign), entry.call_sign)
-    and not has_heard_or_spelled(given(original, :call_sign), heard, unlisted_spellings)
-    and not has_heard_or_spelled(given(original, :station_call_sign), heard, unlisted_spellings)
-    and every own in vessels { not overlaps(heard, [own.call_sign]) }
 }
