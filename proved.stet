@@ -1,6 +1,5 @@
 // What `check` promises. A function that takes closures is proved for those that it's given, so
-// each function here gives `check` lookups into any two registers whatever. None of them is ever
-// run.
+// the functions here give `check` lookups into any two registers whatever. They're never run.
 //
 // The promises are the `claim` lines. Their terms are in rules.stet and station_rules.stet, and a
 // `proof` line only cites a step from lemmas/.
@@ -16,7 +15,7 @@ import ./station_rules {
   possible_spellings_in, unlisted_spellings_in,
 }
 
-pub fn check_against(
+pub fn verdict_follows_the_rules(
   original: [Entry],
   relay: [Entry],
   vessels: Map<Text, Vessel>,
@@ -62,11 +61,11 @@ pub fn check_against(
   proof station_faults.each_entry_is_judged_alone(names, entries_of_vessel(original, vessels))
   proof station_faults.each_entry_is_judged_alone(heard, entries_of_vessel(original, vessels))
   proof station_faults.confirmed_call_sign_is_heard(original, relay, stations)
-  check_station_against(original, relay, vessels, stations)
+  details_get_just_their_faults(original, relay, vessels, stations)
 }
 
 // Each of the station's details gets just the faults that it should.
-pub fn check_station_against(
+pub fn details_get_just_their_faults(
   original: [Entry],
   relay: [Entry],
   vessels: Map<Text, Vessel>,
@@ -74,7 +73,7 @@ pub fn check_station_against(
 ) -> Report {
   spec registered = entries_of_vessel(original, vessels)
   spec listed = entry_for(relay, stations)
-  spec spellings = unlisted_spellings_in(original, relay, stations)
+  spec unlisted = unlisted_spellings_in(original, relay, stations)
   claim judges_name(result.faults(:station_name), original, relay, registered, listed)
   claim judges_call_sign(
     result.faults(:station_call_sign),
@@ -82,14 +81,14 @@ pub fn check_station_against(
     relay,
     registered,
     listed,
-    spellings,
+    unlisted,
   )
 
   mayday.check(original, relay, number => vessels.get(number), call_sign => stations.get(call_sign))
 }
 
 // A trainee is marked for a call sign that's someone else's, and only for whose it is.
-pub fn check_call_sign_against(
+pub fn call_sign_faults_say_whose_it_is(
   original: [Entry],
   relay: [Entry],
   vessels: Map<Text, Vessel>,
@@ -108,11 +107,11 @@ pub fn check_call_sign_against(
   proof station_faults.each_entry_is_judged_alone(heard, registered)
   proof station_faults.blanks_are_nobodys(relay, stations, given(original, :call_sign))
   proof station_faults.blanks_are_nobodys(relay, stations, given(original, :station_call_sign))
-  check_station_against(original, relay, vessels, stations)
+  details_get_just_their_faults(original, relay, vessels, stations)
 }
 
 // An operator who's shown a pass is also shown all that was said, even what wasn't compared.
-pub fn print_against(
+pub fn pass_quotes_every_value(
   original: [Entry],
   relay: [Entry],
   vessels: Map<Text, Vessel>,
@@ -123,15 +122,15 @@ pub fn print_against(
       and every entry in relay { result.contains(quoted(entry.value)) }
   }
 
-  report = check_station_against(original, relay, vessels, stations)
+  report = details_get_just_their_faults(original, relay, vessels, stations)
   proof printing.faultless_lines_have_every_value(report, original, relay)
   printing.printed(report)
 }
 
 pub type Outage = vessel_register | station_list
 
-// The same check, with registers that fail for some of their entries, or for all.
-pub fn check_during_outage(
+// These registers fail for some of their entries, or for all.
+pub fn fails_only_with_a_needed_lookup(
   original: [Entry],
   relay: [Entry],
   vessels: Map<Text, Vessel>,
@@ -150,9 +149,8 @@ pub fn check_during_outage(
         and spelled_by(logged) is some(spelled)
         and lost_call_signs.has(spelled)))
 
-  spec spellings =
-    possible_spellings_in(original, meant_in_relay(relay, entry_for(relay, stations)))
-  spec is_station_lost = is_entry_lost or any words in spellings { lost_call_signs.has(words) }
+  spec possible = possible_spellings_in(original, meant_in_relay(relay, entry_for(relay, stations)))
+  spec is_station_lost = is_entry_lost or any words in possible { lost_call_signs.has(words) }
 
   // No verdict rests on a record that couldn't be read, and no other record is needed for one.
   claim fails == (is_vessel_lost or is_station_lost)
@@ -179,7 +177,7 @@ pub data BlankLookup {}
 
 // A blank identifies nobody, and could find any boat that has no number or no call sign. These
 // lookups fail if they're given one, so the claim says that they never are.
-pub fn check_refusing_blanks(
+pub fn never_looks_up_a_blank(
   original: [Entry],
   relay: [Entry],
   vessels: Map<Text, Vessel>,

@@ -1,5 +1,5 @@
 // The terms that the claims about messages, the vessel's fields and reports are stated in. They
-// call none of the code that they judge, so that one slip can't change both.
+// call none of the code but `Report.faults`, so that one slip can't change both.
 import ./message { Entry, Field }
 import ./report { Fault, Report }
 

@@ -1,7 +1,7 @@
 // The rules for the relaying station's details, which a relay has to fill in afresh. `look_up` asks
 // the registers for all that's needed, and `name_faults` and `call_sign_faults` judge by that.
-import ./lemmas/station_faults { only_repeats_are_left_out }
 import ./lemmas/sounds { keys_decide_overlap }
+import ./lemmas/station_faults { only_repeats_are_left_out }
 import ./message { Entry, Field, distinct_values_of, non_blank_values_of, values_of }
 import ./names { any_sound_alike, has_sound, sounds_of }
 import ./report { Fault }
