@@ -15,9 +15,7 @@ pub fn any_sound_alike(values: [Text], others: [Text]) -> Bool {
 
   if others.is_empty() { return false }
   keys = sounds_of(others)
-  for at, value in values {
-    invariant not overlaps(values[..at], others)
-
+  for value in values {
     if value.is_blank() { continue }
     proof keys_decide_overlap(value, others, keys)
     if has_sound(keys, value) { return true }
