@@ -4,7 +4,7 @@
 1. A relay never passes if the vessel's name, call sign, identity number, position or persons on board differs from the original by even one character, and the report names the field.
 2. Whatever was dropped, added, altered or reordered is reported. Another slip never hides that two fields were swapped outright.
 3. A relay never passes unless it gives the relaying station's name and call sign. The name has to be just as the register has it. An entry confirms a call sign only if that's exactly the entry's, or spells exactly the entry's.
-4. A relay never passes if the station's name or call sign is the distressed vessel's own, or is that of the original's sender, even if it differs in case, spaces, punctuation or accents, or either message spells the call sign. The call sign gets `vessels_own` exactly when it's the vessel's, and `unchanged` exactly when it's the sender's. Each call sign in the original is judged by itself, whether or not the relaying station is listed. The owner accepts the limits that README.md gives, and the one below on iota subscripts.
+4. A relay never passes if the station's name or call sign is the distressed vessel's own, or is that of the original's sender, even if it differs in case, spaces, punctuation or accents, or either message spells the call sign. The call sign gets `vessels_own` exactly when it's the vessel's, and `unchanged` exactly when it's the sender's. Each call sign in the original is judged by itself, whether or not the relaying station is listed. README.md's limits give the known exceptions. The owner accepts those on values that run on and on disguised spellings, and the one below on iota subscripts.
 5. A faithful relay from a registered station that's distinct from the vessel and the original's sender passes.
 6. Every report has one line for each field, with every value that each message gave for it. A printed line quotes every value of a field that was dropped, added or altered, and a printed report that passes quotes every value of both messages.
 7. A lookup can't change a record or a message.
@@ -16,8 +16,6 @@
 
 ## Other rules
 ### Fields
-- A field that neither message has is reported as "not given", and doesn't fail the relay, even if the original is empty.
-- An original that disagrees with the vessel register, or isn't in it, doesn't fail the relay. That register only serves to tell the vessel's own name and call sign from the station's.
 - If the original gives one of the vessel's fields more than once, the relay has to give the same values, as many times, in the same order.
 - The station's details may stand anywhere in the relay, and may be repeated if each copy is right.
 - A detail is only missing if the relay gives nothing but blanks for it. Any other blank value is compared and shown like the rest.
@@ -33,7 +31,7 @@
 - A call sign that the relay gives is the vessel's, or the last sender's, if it sounds like theirs as both are written, or if what it stands for sounds like theirs or like what theirs stands for. A call sign stands for itself, apart from these spellings:
   - In the relay, a spelling of the entry's call sign stands for just that. So "Two One", listed as "21", can relay for a vessel that spells TWOONE. The entry's call sign counts in no other way, so if the former call sign "GKX" finds the entry "GKF", an original that gives or spells GKF earns no fault.
   - In the original, a spelling stands for what it spells, unless looking up those very words finds an entry with exactly that call sign. So "India, Juliet" is IJ even if "India Juliet" is listed.
-- A name is never read as a spelling, and nor is a call sign in either register. An entry "India Juliet" confirms neither "IJ" nor "India Juliett", and that station can relay for a vessel "IJ".
+- A name is never read as a spelling, and nor is an entry's call sign. An entry "India Juliet" confirms neither "IJ" nor "India Juliett", and that station can relay for a vessel "IJ".
 
 ### Transcripts
 - Only spaces and the marks that end clauses part words. So "Position:50" has no cue, and in "Position : 50" the colon is part of the value.
