@@ -32,7 +32,7 @@ fn wording_faults(said: [Text], relayed: [Text]) -> List<Fault> {
 fn have_changed_places(original: [Entry], relay: [Entry], a: Field, b: Field) -> Bool {
   claim result == are_reordered(original, relay, a, b)
 
-  if not a.is_verbatim or not b.is_verbatim { return false }
+  if a == b or not a.is_verbatim or not b.is_verbatim { return false }
   if is_given_as_often(original, relay, a) and is_given_as_often(original, relay, b) {
     return order_of(original, a, b) != order_of(relay, a, b)
   }
